@@ -1,0 +1,15 @@
+# Notes
+
+## Open questions
+- **What counts as a solid?** SPEC.md doesn't say. Here it's one piece, whose cubes are joined face to face. It may have overhangs and sealed hollows. Loose cubes are refused as input, and are never offered as a second solid.
+- **Which side, and which layout?** The side view is from the right. The layout is third-angle unless first-angle is asked for.
+- **How many cubes are "a few"?** Three, unless the teacher asks for another number.
+- **Does a correct view count if it's drawn in the wrong place?** No. Each view has its left and bottom edges on the grid's 0 lines, and the worksheet says so.
+
+## Rules that must always hold
+1. Every edge of the solid is in each view that sees it from the side, and no line is drawn between cubes that form one flat face.
+2. An edge that I can see is solid, even if a hidden one lies behind it. A line is dashed only if all of its edges are hidden.
+3. My line counts the same whether I draw it whole or in parts, in any order and from either end.
+4. I get full marks exactly when my lines are the right ones, and every correction is a real mistake of mine.
+5. A second solid is really a different solid, in one piece, and has exactly the same three views.
+6. If I'm told that no second solid is within some number of changes, there is none.
