@@ -3,6 +3,7 @@
 // Behind each square of a view is a column of cubes and gaps. A segment lies between two squares,
 // so only their two columns decide its line.
 import ./drawing { Direction, Drawing, Point, Segment, Style, View }
+import ./edges { borders, is_edge, is_filled, is_in_sight, true_line }
 import ./solid { Bounds, Cube, Solid }
 
 // A solid's bounds as they're seen in one view.
@@ -39,11 +40,22 @@ pub fn squares_beside(segment: Segment) -> (Point, Point) {
 // The nearest edge is where the two columns first differ. It's hidden if they both have a cube in
 // front of that.
 pub fn line_at(solid: Solid, segment: Segment) -> Style? {
+  claim result == true_line(solid, segment)
+
   (one, other) = squares_beside(segment)
   var is_covered = false
   for distance in 0..extent(solid.bounds, segment.view).deep {
+    invariant every nearer in 0..distance {
+      is_filled(solid, segment, 0, nearer) == is_filled(solid, segment, 1, nearer)
+    }
+
+    invariant is_covered == not is_in_sight(solid, segment, distance)
+
     in_one = solid.has(cube_behind(solid.bounds, segment.view, one, distance))
     in_other = solid.has(cube_behind(solid.bounds, segment.view, other, distance))
+    prove in_one == is_filled(solid, segment, 0, distance)
+    prove in_other == is_filled(solid, segment, 1, distance)
+    prove is_edge(solid, segment, distance) == (in_one != in_other)
     if in_one != in_other {
       return if is_covered { :hidden } else { :visible }
     }
@@ -56,6 +68,8 @@ pub fn line_at(solid: Solid, segment: Segment) -> Style? {
 
 // Returns the outline of a cube in each view. No other line depends on whether that cube is there.
 pub fn outline(cube: Cube) -> [Segment; 12] {
+  claim every segment: Segment { result.has(segment) == borders(cube, segment) }
+
   Cube { x, y, z } = cube
   [
     Segment { view: :front, direction: :horizontal, level: z, start: x },
@@ -74,11 +88,30 @@ pub fn outline(cube: Cube) -> [Segment; 12] {
 }
 
 pub fn project(solid: Solid) -> Drawing {
+  claim every segment: Segment { result.style_at(segment) == true_line(solid, segment) }
+
   var segments = Set<Segment>()
-  for cube in solid.cubes { segments.extend(outline(cube)) }
+  for cube in solid.cubes {
+    invariant every done in solid.cubes {
+      _rest.has(done) or every segment: Segment {
+        if borders(done, segment) { segments.has(segment) }
+      }
+    }
+
+    segments.extend(outline(cube))
+  }
+
+  prove every segment: Segment { segments.has(segment) or true_line(solid, segment) is none } by {
+    edges.every_line_borders_a_cube(solid, segment)
+  }
 
   var views = Drawing.new()
   for segment in segments {
+    invariant every other: Segment {
+      views.style_at(other)
+        == if segments.has(other) and not _rest.has(other) { true_line(solid, other) } else { none }
+    }
+
     if line_at(solid, segment) is some(style) { views.add(segment, style) }
   }
 

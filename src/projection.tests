@@ -32,7 +32,7 @@ table Eye | view: View | right: Int | up: Int | sight: Int | toward: Int {
   beside  | :side      | 1          | 2       | 0          | 1
 }
 
-fn is_in_sight(solid: Solid, corner: Vector, axis: Int, eye: Eye) -> Bool {
+fn is_unobstructed(solid: Solid, corner: Vector, axis: Int, eye: Eye) -> Bool {
   nearer = around(corner, axis)
     .filter(place => (place[eye.sight] == corner[eye.sight]) == (eye.toward > 0))
   for place in nearer {
@@ -60,7 +60,7 @@ fn model_views(solid: Solid) -> Map<Segment, Style> {
           Segment { view: eye.view, direction: :vertical, level: x, start: y }
         }
 
-        if is_in_sight(solid, corner, axis, eye) {
+        if is_unobstructed(solid, corner, axis, eye) {
           styles[segment] = :visible
         } else if not styles.has(segment) {
           styles[segment] = :hidden
