@@ -12,6 +12,10 @@ pub data Point { x: Int, y: Int }
 // end. If it's vertical, `level` is its x and `start` is the y of its lower end.
 pub data Segment { view: View, direction: Direction, level: Int, start: Int }
 
+// A straight line of any length, which runs from `start` to `end` as a segment does.
+pub data Stroke { view: View, direction: Direction, level: Int, start: Int, end: Int }
+  where start < end
+
 pub type Drawing { pub readonly styles: Map<Segment, Style> }
 
 pub fn Drawing.new() -> Drawing { Drawing { styles: Map() } }
@@ -30,4 +34,133 @@ pub fn Drawing.add(edit self, segment: Segment, style: Style) {
 // Where two lines coincide, a visible one overrides a hidden one.
 pub spec fn overlaid(under: Style?, over: Style) -> Style {
   if under == :visible or over == :visible { :visible } else { :hidden }
+}
+
+pub fn Drawing.draw(edit self, stroke: Stroke, style: Style) {
+  claim every segment: Segment {
+    @style_at(segment)
+      == if covers(stroke, segment) {
+        overlaid((old self).style_at(segment), style)
+      } else {
+        (old self).style_at(segment)
+      }
+  }
+
+  for start in stroke.start..stroke.end {
+    invariant every segment: Segment {
+      @style_at(segment)
+        == if covers(stroke, segment) and segment.start < start {
+          overlaid((old self).style_at(segment), style)
+        } else {
+          (old self).style_at(segment)
+        }
+    }
+
+    @add(
+      Segment { view: stroke.view, direction: stroke.direction, level: stroke.level, start },
+      style,
+    )
+  }
+}
+
+pub spec fn covers(stroke: Stroke, segment: Segment) -> Bool {
+  segment.view == stroke.view
+    and segment.direction == stroke.direction
+    and segment.level == stroke.level
+    and stroke.start <= segment.start < stroke.end
+}
+
+pub fn Drawing.of(lines: [(Stroke, Style)]) -> Drawing {
+  // Only what the lines cover matters, and not their order or where they begin and end.
+  claim every segment: Segment { result.style_at(segment) == style_of(lines, segment) }
+
+  var drawing = Drawing.new()
+  for at, (stroke, style) in lines {
+    invariant every segment: Segment { drawing.style_at(segment) == style_of(lines[..at], segment) }
+
+    drawing.draw(stroke, style)
+  }
+
+  drawing
+}
+
+pub spec fn is_drawn(lines: [(Stroke, Style)], segment: Segment, style: Style) -> Bool {
+  any line in lines { line.1 == style and covers(line.0, segment) }
+}
+
+pub spec fn style_of(lines: [(Stroke, Style)], segment: Segment) -> Style? {
+  if is_drawn(lines, segment, :visible) { return :visible }
+  if is_drawn(lines, segment, :hidden) { :hidden } else { none }
+}
+
+// Cutting a line in two changes nothing, whatever is drawn before, between and after its parts.
+pub proof fn parts_count_as_the_whole(
+  before: [(Stroke, Style)],
+  between: [(Stroke, Style)],
+  after: [(Stroke, Style)],
+  whole: Stroke,
+  style: Style,
+  cut: Int,
+  segment: Segment,
+) {
+  require whole.start < cut < whole.end
+
+  claim style_of(before + [(whole, style)] + between + after, segment) == style_of(
+    before
+      + [(Stroke { ..whole, end: cut }, style)]
+      + between
+      + [(Stroke { ..whole, start: cut }, style)]
+      + after,
+    segment,
+  )
+}
+
+// Returns one view's lines of one style, each as long as it can be.
+pub fn Drawing.strokes(self, view: View, style: Style) -> List<Stroke> {
+  join(@styles.keys().filter(segment => segment.view == view and @style_at(segment) == style))
+}
+
+// Joins segments that follow on from each other. They can be in any order, but not repeated.
+pub fn join(segments: [Segment]) -> List<Stroke> {
+  var strokes = List<Stroke>()
+  for segment in segments.sorted_by(it => (Int(it.view), Int(it.direction), it.level, it.start)) {
+    Segment { view, direction, level, start } = segment
+    var stroke = Stroke { view, direction, level, start, end: start + 1 }
+    if strokes.last() is some(last)
+        and (last.view, last.direction, last.level, last.end) == (view, direction, level, start) {
+      stroke.start = last.start
+      _ = strokes.pop()
+    }
+
+    strokes.push(stroke)
+  }
+
+  strokes
+}
+
+// Returns none unless the points are different, and on the same grid line.
+pub fn Stroke.between(view: View, a: Point, b: Point) -> Stroke? {
+  claim (result is not none) == ((a.x == b.x) != (a.y == b.y))
+  claim if result is some(stroke) {
+    stroke.view == view and (stroke.ends() == (a, b) or stroke.ends() == (b, a))
+  }
+
+  if a.y == b.y and a.x != b.x {
+    Stroke { view, direction: :horizontal, level: a.y, start: min(a.x, b.x), end: max(a.x, b.x) }
+  } else if a.x == b.x and a.y != b.y {
+    Stroke { view, direction: :vertical, level: a.x, start: min(a.y, b.y), end: max(a.y, b.y) }
+  } else {
+    none
+  }
+}
+
+pub fn Stroke.ends(self) -> (Point, Point) {
+  match @direction {
+    :horizontal => (Point { x: @start, y: @level }, Point { x: @end, y: @level })
+    :vertical => (Point { x: @level, y: @start }, Point { x: @level, y: @end })
+  }
+}
+
+pub Point is Shown {
+  fn text(self) -> Text { "{@x},{@y}" }
 }

@@ -3,6 +3,8 @@ import cli
 import io
 import system
 import ./input
+import ./line_file
+import ./projection
 import ./solid { Solid }
 import ./solid_file
 
@@ -34,7 +36,7 @@ fn main() -> u8 {
     return io.report(2, "threeview: {system.unquoted_line(e.message)}")
   }
 
-  io.with_stdout(add => add(solid_file.format(solid))) catch e {
+  io.with_stdout(add => add(line_file.format(projection.project(solid)))) catch e {
     return io.report(3, "threeview: the output is incomplete: {e}")
   }
 

@@ -9,9 +9,29 @@ fn refused(message: Str) -> CommandResult {
   CommandResult { exit_code: 2, stderr: "threeview: {message}\n" }
 }
 
-test "prints the solid that it reads" with scenarios {
+const step_lines = """
+  front visible 0,0 2,0
+  front visible 1,1 2,1
+  front visible 0,2 1,2
+  front visible 0,0 0,2
+  front visible 1,1 1,2
+  front visible 2,0 2,1
+  top visible 0,0 2,0
+  top visible 0,1 2,1
+  top visible 0,0 0,1
+  top visible 1,0 1,1
+  top visible 2,0 2,1
+  side visible 0,0 1,0
+  side visible 0,1 1,1
+  side visible 0,2 1,2
+  side visible 0,0 0,2
+  side visible 1,0 1,2
+
+  """
+
+test "lists the lines of the views" with scenarios {
   with_tool(() => {
-    expect run_command("step") == CommandResult { stdout: "##\n\n#.\n" }
+    expect run_command("step") == CommandResult { stdout: step_lines }
   })
 }
 

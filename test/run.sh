@@ -4,4 +4,4 @@ set -e
 
 printf '##\n\n#.\n' > step
 "$PROGRAM" step > out
-diff step out
+grep -qx 'front visible 0,0 2,0' out
