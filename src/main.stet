@@ -2,16 +2,36 @@
 import cli
 import io
 import system
+import ./drawing { View }
 import ./input
 import ./line_file
+import ./marking { Marks }
+import ./pages
+import ./plain_text
 import ./projection
+import ./sheet { Layout, Sheet }
 import ./solid { Solid }
 import ./solid_file
 
-// Draws the three views of a solid made of cubes.
-data Options { solid: cli.File }
+// Draws the front, top and side views of a solid made of cubes.
+data Options {
+  first_angle: Bool,  // lay out the views in first angle, and not third
+  command: Command,
+}
 
-Options is cli.Cli { solid as "SOLID" }
+type Command =
+  | views(solid: cli.File)  // draw the three views
+  | lines(solid: cli.File)  // list the views' lines, as a correct attempt would
+  | mark(solid: cli.File, attempt: cli.File, Exercise)  // mark a student's lines
+
+data Exercise {
+  given: List<View>,  // a view that the worksheet already shows
+} where not View.all.all(view => given.has(view)), "--given leaves no view to draw"
+
+Options is cli.Cli { command as "COMMAND" }
+Exercise is cli.Cli { given as "--given" }
+
+data Outcome { output: Text, found_fault: Bool = false }
 
 // An input that can't be used, with the message for the user.
 type Refusal { message: Text }
@@ -30,15 +50,44 @@ fn read_solid(file: cli.File) -> Solid {
   solid_file.parse(text) catch invalid { fail refusal(file, invalid) }
 }
 
+fn Options.render(self, page: Sheet) -> Text {
+  layout: Layout = if @first_angle { :first_angle } else { :third_angle }
+  plain_text.render(page, layout)
+}
+
+fn mark_attempt(solid: Solid, file: cli.File, given: [View]) -> Marks {
+  text = read_text(file)
+  attempt = line_file.parse(text, sheet.grid_size(solid.bounds)) catch invalid {
+    fail refusal(file, invalid)
+  }
+
+  marking.mark(projection.project(solid), attempt, given)
+}
+
+fn run(options: Options) -> Outcome {
+  match options.command {
+    :views(file) => Outcome { output: options.render(pages.answer_key(read_solid(file))) }
+    :lines(file) => Outcome { output: line_file.format(projection.project(read_solid(file))) }
+    :mark(file, attempt, exercise) => {
+      solid = read_solid(file)
+      marks = mark_attempt(solid, attempt, exercise.given)
+      Outcome {
+        output: options.render(pages.corrections(solid, marks)),
+        found_fault: not marks.mistakes.is_empty(),
+      }
+    }
+  }
+}
+
 fn main() -> u8 {
   options = cli.read<Options>("threeview") catch e { return cli.report(e) }
-  solid = read_solid(options.solid) catch e {
+  outcome = run(options) catch e {
     return io.report(2, "threeview: {system.unquoted_line(e.message)}")
   }
 
-  io.with_stdout(add => add(line_file.format(projection.project(solid)))) catch e {
+  io.with_stdout(add => add(outcome.output)) catch e {
     return io.report(3, "threeview: the output is incomplete: {e}")
   }
 
-  0
+  if outcome.found_fault { 1 } else { 0 }
 }

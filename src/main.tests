@@ -31,7 +31,88 @@ const step_lines = """
 
 test "lists the lines of the views" with scenarios {
   with_tool(() => {
-    expect run_command("step") == CommandResult { stdout: step_lines }
+    expect run_command("lines step") == CommandResult { stdout: step_lines }
+  })
+}
+
+test "draws the views in either layout" with scenarios {
+  with_tool(() => {
+    expect run_command("views step").stdout.contains("  Front          Right side\n")
+    expect run_command("views step --first-angle").stdout.contains("  Right side      Front\n")
+  })
+}
+
+const step_corrections = """
+  Corrections
+
+  Not yet correct: 20 of 23 units of line are right.
+
+  M  front 1,1 to 1,2: a visible line is missing
+  X  front 1,0 to 1,1: there's no edge here
+  S  side 0,1 to 1,1: this should be solid, as the edge is visible
+
+  These are the right views. M is missing, S is the wrong style and X is extra.
+
+    Top
+  4 .   .   .   .   .
+
+  3 .   .   .   .   .
+
+  2 .   .   .   .   .
+
+  1 +---+---+   .   .
+    |   |   |
+  0 +---+---+   .   .
+    0   1   2   3   4
+
+    Front                  Right side
+  4 .   .   .   .   .    4 .   .   .   .   .
+
+  3 .   .   .   .   .    3 .   .   .   .   .
+
+  2 +---+   .   .   .    2 +---+   .   .   .
+    |   M                  |   |
+  1 |   +---+   .   .    1 +-S-+   .   .   .
+    |   X   |              |   |
+  0 +-------+   .   .    0 +---+   .   .   .
+    0   1   2   3   4      0   1   2   3   4
+
+  Third-angle projection. Visible: --- and |. Hidden: - - and :.
+
+  """
+
+fn full_marks(units: Int) -> CommandResult {
+  CommandResult { stdout: "Corrections\n\nCorrect: {units} of {units} units of line are right.\n" }
+}
+
+test "marks an attempt" with scenarios {
+  with_tool(() => {
+    write_file("right", step_lines)
+    expect run_command("mark step right") == full_marks(22)
+
+    write_file(
+      "wrong",
+      step_lines
+        .replace("front visible 1,1 1,2", "front visible 1,0 1,1")
+        .replace("side visible 0,1", "side hidden 0,1"),
+    )
+    expect run_command("mark step wrong")
+      == CommandResult { exit_code: 1, stdout: step_corrections }
+    expect run_command("mark step wrong --given front --given side") == full_marks(7)
+
+    write_file("blank", "")
+    expect run_command("mark step blank").stdout.contains("Not yet correct: 0 of 22 units")
+  })
+}
+
+test "an attempt that can't be marked is refused" with scenarios {
+  with_tool(() => {
+    write_file("far", "top visible 0,0 5,0")
+    expect run_command("mark step far")
+      == refused("far:1: 5,0 isn't a point of the grid, which runs from 0,0 to 4,4")
+
+    result = run_command("mark step far --given front --given top --given side")
+    expect result.exit_code == 2 and result.stderr.contains("--given leaves no view to draw")
   })
 }
 
@@ -39,15 +120,16 @@ test "a solid that can't be used is refused" with scenarios {
   with_tool(() => {
     write_file("ragged", "##\n#\n")
     write_file("empty", "")
-    expect run_command("absent") == refused("absent: no such file or folder")
-    expect run_command("empty") == refused("empty: there are no cubes")
-    expect run_command("ragged") == refused("ragged:2: this row is 1 wide, but the first is 2")
+    expect run_command("lines absent") == refused("absent: no such file or folder")
+    expect run_command("lines empty") == refused("empty: there are no cubes")
+    expect run_command("lines ragged")
+      == refused("ragged:2: this row is 1 wide, but the first is 2")
   })
 }
 
 test "a reader that goes away ends the tool with 141" with scenarios {
   with_tool(() => {
-    process = start_command("step")
+    process = start_command("views step")
     process.close_output()
     expect process.wait_for_exit(1m) == 141
   })

@@ -3,5 +3,5 @@
 set -e
 
 printf '##\n\n#.\n' > step
-"$PROGRAM" step > out
+"$PROGRAM" lines step > out
 grep -qx 'front visible 0,0 2,0' out

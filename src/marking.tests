@@ -1,0 +1,56 @@
+import ./line_file
+import ./projection { project }
+import ./samples { random_solid }
+
+fn marks(expected: Str, attempt: Str, given: [View] = []) -> Marks {
+  mark(line_file.parse(expected, 9), line_file.parse(attempt, 9), given)
+}
+
+fn listed(marks: Marks) -> List<Text> {
+  marks.corrections()
+    .map(((stroke, kind)) => "{stroke.view.name} {stroke.ends().0} {stroke.ends().1} {kind.name}")
+}
+
+test "each kind of mistake is named, for just the part that's wrong" {
+  result = marks(
+    "front visible 0,0 5,0\ntop hidden 1,0 1,4",
+    "top visible 1,0 1,2\ntop hidden 1,2 1,3\nfront hidden 0,0 1,0\nfront visible 3,0 7,0",
+  )
+
+  expect listed(result) == [
+    "front 1,0 3,0 missing_visible",
+    "front 0,0 1,0 should_be_visible",
+    "front 5,0 7,0 extra",
+    "top 1,3 1,4 missing_hidden",
+    "top 1,0 1,2 should_be_hidden",
+  ]
+  expect (result.right, result.total()) == (3, 11)
+}
+
+test "a line in the wrong view earns nothing" {
+  expect listed(marks("front visible 0,0 1,0", "side visible 0,0 1,0"))
+    == ["front 0,0 1,0 missing_visible", "side 0,0 1,0 extra"]
+}
+
+test "a given view neither earns nor loses marks" {
+  result = marks(
+    "front visible 0,0 3,0\ntop visible 0,0 2,0",
+    "front visible 2,0 9,0\ntop visible 0,0 2,0",
+    [:front],
+  )
+  expect (result.right, result.total()) == (2, 2)
+}
+
+test "the score counts the units that are right, out of those in either drawing" (
+  one: u32,
+  other: u32,
+) {
+  (expected, attempt) = (project(random_solid(one)), project(random_solid(other)))
+  result = mark(expected, attempt, [])
+  expect result.right
+    == expected.styles.count((segment, style) => attempt.styles.get(segment) == style)
+  expect result.total()
+    == expected.styles.size + attempt.styles.count((segment, _) => not expected.styles.has(segment))
+  expect result.corrections().sum(((stroke, _)) => stroke.end - stroke.start)
+    == result.mistakes.size
+}

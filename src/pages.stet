@@ -1,0 +1,43 @@
+// The wording and the figures of each kind of sheet.
+import ./marking { Marks }
+import ./projection { project }
+import ./sheet { Block, Sheet, SolidFigure, ViewsFigure }
+import ./solid { Solid }
+
+const layers_note = "Layer 1 is the bottom. Each is seen from above, with its front edge lowest."
+
+pub fn answer_key(solid: Solid) -> Sheet {
+  Sheet {
+    title: "Three views",
+    blocks: [
+      :paragraph(layers_note),
+      :solid(SolidFigure { solid }),
+      :views(ViewsFigure { grid: solid.bounds, drawing: project(solid) }),
+    ],
+  }
+}
+
+pub fn corrections(solid: Solid, marks: Marks) -> Sheet {
+  verdict = if marks.mistakes.is_empty() { "Correct" } else { "Not yet correct" }
+  var blocks: List<Block> = [
+    :paragraph("{verdict}: {marks.right} of {marks.total()} units of line are right."),
+  ]
+  if not marks.mistakes.is_empty() {
+    lines = marks.corrections().map(((stroke, mistake)) => {
+      (from, to) = stroke.ends()
+      "{mistake.letter}  {stroke.view.name} {from} to {to}: {mistake.wording}"
+    })
+
+    blocks.push(:paragraph(lines.join("\n")))
+    blocks.push(
+      :paragraph("These are the right views. M is missing, S is the wrong style and X is extra.")
+    )
+    blocks.push(:views(ViewsFigure {
+      grid: sheet.student_grid(solid.bounds),
+      drawing: project(solid),
+      mistakes: marks.mistakes,
+    }))
+  }
+
+  Sheet { title: "Corrections", blocks }
+}

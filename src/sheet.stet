@@ -1,0 +1,50 @@
+// What a command puts on the page, apart from how that's rendered.
+import ./drawing { Drawing, Segment, View }
+import ./marking { Mistake }
+import ./solid { Bounds, Cube, Solid }
+
+pub data Sheet { title: Text, blocks: List<Block> }
+
+pub type Block = paragraph(Text) | solid(SolidFigure) | views(ViewsFigure)
+
+pub data SolidFigure { solid: Solid }
+
+// Each view is drawn on the side of `grid` that it faces.
+pub data ViewsFigure { grid: Bounds, drawing: Drawing, mistakes: Map<Segment, Mistake> = Map() }
+
+// A student draws every view on a square grid of this size. It has room to spare, so that it
+// doesn't give away the answer, and so that a view that's too large can still be marked.
+pub fn grid_size(bounds: Bounds) -> Size { max(bounds.width, max(bounds.depth, bounds.height)) + 2 }
+
+pub fn student_grid(bounds: Bounds) -> Bounds {
+  size = grid_size(bounds)
+  Bounds { width: size, depth: size, height: size }
+}
+
+pub type Place = cube | gap
+
+pub fn SolidFigure.place(self, cube: Cube) -> Place {
+  if @solid.has(cube) { :cube } else { :gap }
+}
+
+pub table Layout | caption: Str {
+  third_angle    | "Third-angle projection"
+  first_angle    | "First-angle projection"
+}
+
+// Returns the views in rows, from the top of the page. In first angle, each view is on the far side
+// of the front from where it's seen.
+pub fn Layout.rows(self) -> [[View?; 2]; 2] {
+  match self {
+    :third_angle => [[:top, none], [:front, :side]]
+    :first_angle => [[:side, :front], [none, :top]]
+  }
+}
+
+pub table view_title(view: View) -> Str {
+  :front => "Front"
+  :top   => "Top"
+  :side  => "Right side"
+}
+
+pub fn layer_title(z: Int) -> Text { "Layer {z + 1}" }
