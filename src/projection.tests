@@ -46,7 +46,7 @@ fn is_unobstructed(solid: Solid, corner: Vector, axis: Int, eye: Eye) -> Bool {
 
 fn model_views(solid: Solid) -> Map<Segment, Style> {
   var styles = Map<Segment, Style>()
-  for place in samples.places(Bounds { width: 5, depth: 5, height: 5 }) {
+  for place in Bounds { width: 5, depth: 5, height: 5 }.places() {
     corner = [place.x, place.y, place.z]
     for axis in 0..3 {
       if not is_model_edge(solid, corner, axis) { continue }

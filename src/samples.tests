@@ -2,21 +2,10 @@
 import random
 import ./solid { Bounds, Cube, Solid }
 
-pub fn places(bounds: Bounds) -> List<Cube> {
-  var all = List<Cube>()
-  for z in 0..bounds.height {
-    for y in 0..bounds.depth {
-      for x in 0..bounds.width { all.push(Cube { x, y, z }) }
-    }
-  }
-
-  all
-}
-
 // Each bit of the number says whether one place has a cube.
 pub fn numbered_solid(bounds: Bounds, number: Int) -> Solid {
   var solid = Solid.empty(bounds)
-  for bit, cube in places(bounds) {
+  for bit, cube in bounds.places() {
     if ((number >> bit) & 1) == 1 { solid.add(cube) }
   }
 
@@ -28,7 +17,7 @@ pub fn random_solid(seed: u32) -> Solid {
   var rng = random.new(seed)
   bounds = Bounds { width: rng.between(1, 4), depth: rng.between(1, 4), height: rng.between(1, 4) }
   density = 0.3 + 0.65 * rng.float()
-  var cubes = places(bounds).filter(_ => rng.chance(density))
+  var cubes = bounds.places().filter(_ => rng.chance(density))
   cubes.push_unique(Cube { x: 0, y: 0, z: 0 })
   Solid.of(cubes)
 }

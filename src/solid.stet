@@ -12,6 +12,17 @@ pub fn Bounds.holds(self, cube: Cube) -> Bool {
   0 <= cube.x < @width and 0 <= cube.y < @depth and 0 <= cube.z < @height
 }
 
+pub fn Bounds.places(self) -> List<Cube> {
+  var places = List<Cube>()
+  for z in 0..@height {
+    for y in 0..@depth {
+      for x in 0..@width { places.push(Cube { x, y, z }) }
+    }
+  }
+
+  places
+}
+
 pub fn Solid.empty(bounds: Bounds) -> Solid { Solid { bounds, cubes: Set() } }
 
 // Returns the solid of these cubes, moved so that it touches all six sides of its bounds.
@@ -42,6 +53,16 @@ pub fn Solid.add(edit self, cube: Cube) {
   require @bounds.holds(cube)
 
   @cubes.add(cube)
+}
+
+// Removes the cube if it's there, and adds it if it isn't.
+pub fn Solid.toggle(edit self, cube: Cube) {
+  if not @cubes.swap_remove(cube) { @add(cube) }
+}
+
+// Returns the number of cubes to add or remove to get the other solid.
+pub fn Solid.distance(self, other: Solid) -> Int {
+  @cubes.difference(other.cubes).size + other.cubes.difference(@cubes).size
 }
 
 // Returns a cube that isn't joined face to face to the first one, even by way of others.
