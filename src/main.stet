@@ -2,6 +2,7 @@
 import cli
 import io
 import system
+import ./ambiguity
 import ./drawing { View }
 import ./input
 import ./line_file
@@ -23,13 +24,24 @@ type Command =
   | views(solid: cli.File)  // draw the three views
   | lines(solid: cli.File)  // list the views' lines, as a correct attempt would
   | mark(solid: cli.File, attempt: cli.File, Exercise)  // mark a student's lines
+  | ambiguity(solid: cli.File, Search)  // look for a second solid with the same views
 
 data Exercise {
   given: List<View>,  // a view that the worksheet already shows
 } where not View.all.all(view => given.has(view)), "--given leaves no view to draw"
 
+data Search {
+  changes: Changes = default_changes,  // add or remove up to N cubes
+  bare: Bool,                          // print only the second solid, as a solid file
+}
+
+type Changes = Int where it >= 1
+
+const default_changes = 3
+
 Options is cli.Cli { command as "COMMAND" }
 Exercise is cli.Cli { given as "--given" }
+Search is cli.Cli { changes as "--changes N" }
 
 data Outcome { output: Text, found_fault: Bool = false }
 
@@ -75,6 +87,17 @@ fn run(options: Options) -> Outcome {
         output: options.render(pages.corrections(solid, marks)),
         found_fault: not marks.mistakes.is_empty(),
       }
+    }
+    :ambiguity(file, search) => {
+      solid = read_solid(file)
+      second = ambiguity.second_solid(solid, search.changes)
+      output = if search.bare {
+        second.map(found => solid_file.format(found)) else ""
+      } else {
+        options.render(pages.ambiguity_report(solid, second, search.changes))
+      }
+
+      Outcome { output, found_fault: second is not none }
     }
   }
 }

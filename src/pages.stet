@@ -41,3 +41,26 @@ pub fn corrections(solid: Solid, marks: Marks) -> Sheet {
 
   Sheet { title: "Corrections", blocks }
 }
+
+pub fn ambiguity_report(solid: Solid, second: Solid?, max_changes: Int) -> Sheet {
+  found = second else {
+    limit = max_changes.with_noun("cube", "cubes")
+    return Sheet {
+      title: "No second solid found",
+      blocks: [:paragraph("No solid that differs by up to {limit} has the same three views.")],
+    }
+  }
+
+  changes = solid.distance(found).with_noun("cube", "cubes")
+  Sheet {
+    title: "These views are ambiguous",
+    blocks: [
+      :paragraph("This is the solid that was given.\n{layers_note}"),
+      :solid(SolidFigure { solid }),
+      :paragraph("This one differs by {changes}: + is added and - is removed."),
+      :solid(SolidFigure { solid: found, original: solid }),
+      :paragraph("Both have these views."),
+      :views(ViewsFigure { grid: solid.bounds, drawing: project(solid) }),
+    ],
+  }
+}

@@ -52,8 +52,10 @@ fn tile(panels: [Panel], columns: Int) -> Panel {
 }
 
 table place_symbol(place: Place) -> Str {
-  :cube => "#"
-  :gap  => "."
+  :cube    => "#"
+  :gap     => "."
+  :added   => "+"
+  :removed => "-"
 }
 
 fn layers(figure: SolidFigure) -> Panel {

@@ -7,7 +7,8 @@ pub data Sheet { title: Text, blocks: List<Block> }
 
 pub type Block = paragraph(Text) | solid(SolidFigure) | views(ViewsFigure)
 
-pub data SolidFigure { solid: Solid }
+// If there's an `original`, the figure shows how the solid differs from it.
+pub data SolidFigure { solid: Solid, original: Solid? = none }
 
 // Each view is drawn on the side of `grid` that it faces.
 pub data ViewsFigure { grid: Bounds, drawing: Drawing, mistakes: Map<Segment, Mistake> = Map() }
@@ -21,10 +22,16 @@ pub fn student_grid(bounds: Bounds) -> Bounds {
   Bounds { width: size, depth: size, height: size }
 }
 
-pub type Place = cube | gap
+pub type Place = cube | gap | added | removed
 
 pub fn SolidFigure.place(self, cube: Cube) -> Place {
-  if @solid.has(cube) { :cube } else { :gap }
+  is_changed = @original is some(original) and original.has(cube) != @solid.has(cube)
+  match (@solid.has(cube), is_changed) {
+    (true, false) => :cube
+    (false, false) => :gap
+    (true, true) => :added
+    (false, true) => :removed
+  }
 }
 
 pub table Layout | caption: Str {

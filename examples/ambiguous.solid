@@ -1,0 +1,9 @@
+// Another solid, two changes away, has the same three views as this one.
+.##
+#.#
+
+###
+#..
+
+##.
+...
