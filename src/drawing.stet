@@ -115,6 +115,10 @@ pub proof fn parts_count_as_the_whole(
   )
 }
 
+pub fn Drawing.only(self, views: [View]) -> Drawing {
+  Drawing { styles: @styles.filter((segment, _) => views.has(segment.view)) }
+}
+
 // Returns one view's lines of one style, each as long as it can be.
 pub fn Drawing.strokes(self, view: View, style: Style) -> List<Stroke> {
   join(@styles.keys().filter(segment => segment.view == view and @style_at(segment) == style))

@@ -23,11 +23,13 @@ data Options {
 type Command =
   | views(solid: cli.File)  // draw the three views
   | lines(solid: cli.File)  // list the views' lines, as a correct attempt would
+  | worksheet(solid: cli.File, Exercise)  // make an exercise in drawing the views
+  | puzzle(solid: cli.File)  // make an exercise in finding the solid from its views
   | mark(solid: cli.File, attempt: cli.File, Exercise)  // mark a student's lines
   | ambiguity(solid: cli.File, Search)  // look for a second solid with the same views
 
 data Exercise {
-  given: List<View>,  // a view that the worksheet already shows
+  given: List<View>,  // a view that's already drawn for the student
 } where not View.all.all(view => given.has(view)), "--given leaves no view to draw"
 
 data Search {
@@ -43,7 +45,7 @@ Options is cli.Cli { command as "COMMAND" }
 Exercise is cli.Cli { given as "--given" }
 Search is cli.Cli { changes as "--changes N" }
 
-data Outcome { output: Text, found_fault: Bool = false }
+data Outcome { output: Text, found_fault: Bool = false, warning: Text? = none }
 
 // An input that can't be used, with the message for the user.
 type Refusal { message: Text }
@@ -80,6 +82,19 @@ fn run(options: Options) -> Outcome {
   match options.command {
     :views(file) => Outcome { output: options.render(pages.answer_key(read_solid(file))) }
     :lines(file) => Outcome { output: line_file.format(projection.project(read_solid(file))) }
+    :worksheet(file, exercise) => Outcome {
+      output: options.render(pages.worksheet(read_solid(file), exercise.given)),
+    }
+    :puzzle(file) => {
+      solid = read_solid(file)
+      output = options.render(pages.puzzle(solid))
+      if ambiguity.second_solid(solid, default_changes) is none { return Outcome { output } }
+      Outcome {
+        output,
+        found_fault: true,
+        warning: "this puzzle has a second answer, which the ambiguity command shows",
+      }
+    }
     :mark(file, attempt, exercise) => {
       solid = read_solid(file)
       marks = mark_attempt(solid, attempt, exercise.given)
@@ -112,5 +127,6 @@ fn main() -> u8 {
     return io.report(3, "threeview: the output is incomplete: {e}")
   }
 
+  if outcome.warning is some(warning) { Log.line("threeview: {system.unquoted_line(warning)}") }
   if outcome.found_fault { 1 } else { 0 }
 }

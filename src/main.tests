@@ -152,6 +152,71 @@ test "says how far it looked when there's no second solid" with scenarios {
   })
 }
 
+const step_worksheet = """
+  Draw the views
+
+  Name: ______________________________
+
+  Layer 1 is the bottom. Each is seen from above, with its front edge lowest.
+
+  Layer 1    Layer 2
+  # #        # .
+
+  Draw each missing view with its left and bottom edges on the 0 lines.
+  Use solid lines for visible edges, and dashes for hidden ones.
+
+    Top
+  4 .   .   .   .   .
+
+  3 .   .   .   .   .
+
+  2 .   .   .   .   .
+
+  1 +---+---+   .   .
+    |   |   |
+  0 +---+---+   .   .
+    0   1   2   3   4
+
+    Front                  Right side
+  4 .   .   .   .   .    4 .   .   .   .   .
+
+  3 .   .   .   .   .    3 .   .   .   .   .
+
+  2 .   .   .   .   .    2 .   .   .   .   .
+
+  1 .   .   .   .   .    1 .   .   .   .   .
+
+  0 .   .   .   .   .    0 .   .   .   .   .
+    0   1   2   3   4      0   1   2   3   4
+
+  Third-angle projection. Visible: --- and |. Hidden: - - and :.
+
+  """
+
+test "a worksheet shows only the views that are given" with scenarios {
+  with_tool(() => {
+    expect run_command("worksheet step --given top") == CommandResult { stdout: step_worksheet }
+
+    blank = run_command("worksheet step")
+    expect blank.exit_code == 0 and not blank.stdout.contains("+")
+  })
+}
+
+test "a puzzle keeps its solid secret, and the teacher is warned of a second answer"
+    with scenarios {
+  with_tool(() => {
+    fair = run_command("puzzle step")
+    expect (fair.exit_code, fair.stderr) == (0, "")
+    expect fair.stdout.contains("1 |   +---+") and not fair.stdout.contains("#")
+
+    write_file("first", ambiguous)
+    unfair = run_command("puzzle first")
+    expect unfair.exit_code == 1 and unfair.stdout.starts_with("Find the solid")
+    expect unfair.stderr
+      == "threeview: this puzzle has a second answer, which the ambiguity command shows\n"
+  })
+}
+
 test "a solid that can't be used is refused" with scenarios {
   with_tool(() => {
     write_file("ragged", "##\n#\n")

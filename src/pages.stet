@@ -1,4 +1,5 @@
 // The wording and the figures of each kind of sheet.
+import ./drawing { View }
 import ./marking { Marks }
 import ./projection { project }
 import ./sheet { Block, Sheet, SolidFigure, ViewsFigure }
@@ -13,6 +14,43 @@ pub fn answer_key(solid: Solid) -> Sheet {
       :paragraph(layers_note),
       :solid(SolidFigure { solid }),
       :views(ViewsFigure { grid: solid.bounds, drawing: project(solid) }),
+    ],
+  }
+}
+
+const name_line = "Name: ______________________________"
+
+// The student sees the solid, and draws the views that aren't given.
+pub fn worksheet(solid: Solid, given: [View]) -> Sheet {
+  Sheet {
+    title: "Draw the views",
+    blocks: [
+      :paragraph(name_line),
+      :paragraph(layers_note),
+      :solid(SolidFigure { solid }),
+      :paragraph("""
+        Draw each missing view with its left and bottom edges on the 0 lines.
+        Use solid lines for visible edges, and dashes for hidden ones.
+        """),
+      :views(ViewsFigure {
+        grid: sheet.student_grid(solid.bounds),
+        drawing: project(solid).only(given),
+      }),
+    ],
+  }
+}
+
+// The student sees the views, and works out the solid.
+pub fn puzzle(solid: Solid) -> Sheet {
+  Sheet {
+    title: "Find the solid",
+    blocks: [
+      :paragraph(name_line),
+      :views(ViewsFigure { grid: solid.bounds, drawing: project(solid) }),
+      :paragraph(
+        "Mark the cubes in each layer. They're joined face to face, in one piece.\n{layers_note}"
+      ),
+      :solid(SolidFigure { solid: Solid.empty(solid.bounds) }),
     ],
   }
 }
