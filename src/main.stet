@@ -13,12 +13,14 @@ import ./projection
 import ./sheet { Layout, Sheet }
 import ./solid { Solid }
 import ./solid_file
+import ./svg
 
 // Draws the front, top and side views of a solid made of cubes.
 data Options {
+  svg: Bool,          // print an SVG page in place of text
   first_angle: Bool,  // lay out the views in first angle, and not third
   command: Command,
-}
+} where not (svg and command.prints_input_file()), "--svg can't be used with lines or --bare"
 
 type Command =
   | views(solid: cli.File)  // draw the three views
@@ -27,6 +29,10 @@ type Command =
   | puzzle(solid: cli.File)  // make an exercise in finding the solid from its views
   | mark(solid: cli.File, attempt: cli.File, Exercise)  // mark a student's lines
   | ambiguity(solid: cli.File, Search)  // look for a second solid with the same views
+
+fn Command.prints_input_file(self) -> Bool {
+  self is :lines(_) or (self is :ambiguity(_, search) and search.bare)
+}
 
 data Exercise {
   given: List<View>,  // a view that's already drawn for the student
@@ -66,7 +72,7 @@ fn read_solid(file: cli.File) -> Solid {
 
 fn Options.render(self, page: Sheet) -> Text {
   layout: Layout = if @first_angle { :first_angle } else { :third_angle }
-  plain_text.render(page, layout)
+  if @svg { svg.render(page, layout) } else { plain_text.render(page, layout) }
 }
 
 fn mark_attempt(solid: Solid, file: cli.File, given: [View]) -> Marks {

@@ -217,6 +217,16 @@ test "a puzzle keeps its solid secret, and the teacher is warned of a second ans
   })
 }
 
+test "only a sheet can be printed as SVG" with scenarios {
+  with_tool(() => {
+    expect run_command("views step --svg").stdout.starts_with("<svg ")
+    for command in ["lines step --svg", "ambiguity step --bare --svg"] {
+      result = run_command(command)
+      expect result.exit_code == 2 and result.stderr.contains("--svg can't be used")
+    }
+  })
+}
+
 test "a solid that can't be used is refused" with scenarios {
   with_tool(() => {
     write_file("ragged", "##\n#\n")

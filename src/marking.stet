@@ -57,12 +57,12 @@ pub fn mark(expected: Drawing, attempt: Drawing, given: [View]) -> Marks {
 pub fn Marks.total(self) -> Int { @right + @mistakes.size }
 
 // Returns the mistakes view by view, joined into lines that are as long as they can be.
-pub fn Marks.corrections(self) -> List<(Stroke, Mistake)> {
-  var corrections = List<(Stroke, Mistake)>()
+pub fn corrections(mistakes: Map<Segment, Mistake>) -> List<(Stroke, Mistake)> {
+  var lines = List<(Stroke, Mistake)>()
   for kind in Mistake.all {
-    segments = @mistakes.keys().filter(segment => @mistakes.get(segment) == kind)
-    for stroke in drawing.join(segments) { corrections.push((stroke, kind)) }
+    segments = mistakes.keys().filter(segment => mistakes.get(segment) == kind)
+    for stroke in drawing.join(segments) { lines.push((stroke, kind)) }
   }
 
-  corrections.sorted_by(((stroke, _)) => Int(stroke.view))
+  lines.sorted_by(((stroke, _)) => Int(stroke.view))
 }

@@ -7,7 +7,7 @@ fn marks(expected: Str, attempt: Str, given: [View] = []) -> Marks {
 }
 
 fn listed(marks: Marks) -> List<Text> {
-  marks.corrections()
+  corrections(marks.mistakes)
     .map(((stroke, kind)) => "{stroke.view.name} {stroke.ends().0} {stroke.ends().1} {kind.name}")
 }
 
@@ -51,6 +51,6 @@ test "the score counts the units that are right, out of those in either drawing"
     == expected.styles.count((segment, style) => attempt.styles.get(segment) == style)
   expect result.total()
     == expected.styles.size + attempt.styles.count((segment, _) => not expected.styles.has(segment))
-  expect result.corrections().sum(((stroke, _)) => stroke.end - stroke.start)
+  expect corrections(result.mistakes).sum(((stroke, _)) => stroke.end - stroke.start)
     == result.mistakes.size
 }

@@ -61,7 +61,7 @@ pub fn corrections(solid: Solid, marks: Marks) -> Sheet {
     :paragraph("{verdict}: {marks.right} of {marks.total()} units of line are right."),
   ]
   if not marks.mistakes.is_empty() {
-    lines = marks.corrections().map(((stroke, mistake)) => {
+    lines = marking.corrections(marks.mistakes).map(((stroke, mistake)) => {
       (from, to) = stroke.ends()
       "{mistake.letter}  {stroke.view.name} {from} to {to}: {mistake.wording}"
     })
