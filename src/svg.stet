@@ -3,6 +3,7 @@ import markup
 import ./drawing { Point, Style, View }
 import ./graphic { Graphic, Pixel, ink }
 import ./marking { Mistake }
+import ./pictorial
 import ./projection
 import ./sheet { Layout, Place, Sheet, SolidFigure, ViewsFigure }
 import ./solid { Cube }
@@ -18,7 +19,7 @@ pub fn render(page: Sheet, layout: Layout) -> Text {
   for block in page.blocks {
     pieces.push(match block {
       :paragraph(words) => graphic.text(words, 14)
-      :solid(figure) => layers(figure)
+      :solid(figure) => solid_graphic(figure)
       :views(figure) => views(figure, layout)
     })
   }
@@ -35,6 +36,12 @@ table place_look(place: Place) -> (Str, Str) {
   :gap     => ("#ffffff", "")
   :added   => ("#6cc58a", "+")
   :removed => ("#fbe0dd", "-")
+}
+
+// The picture may hide some cubes, so it never goes without the layers.
+fn solid_graphic(figure: SolidFigure) -> Graphic {
+  if figure.solid.cubes.is_empty() { return layers(figure) }
+  graphic.tile([pictorial.picture(figure.solid), layers(figure)], 2, 40)
 }
 
 fn layers(figure: SolidFigure) -> Graphic {
