@@ -51,7 +51,7 @@ const step_corrections = """
   X  front 1,0 to 1,1: there's no edge here
   S  side 0,1 to 1,1: this should be solid, as the edge is visible
 
-  These are the right views. M is missing, S is the wrong style and X is extra.
+  The correct views follow. M is missing, S is the wrong style and X is extra.
 
     Top
   4 .   .   .   .   .

@@ -68,7 +68,7 @@ pub fn corrections(solid: Solid, marks: Marks) -> Sheet {
 
     blocks.push(:paragraph(lines.join("\n")))
     blocks.push(
-      :paragraph("These are the right views. M is missing, S is the wrong style and X is extra.")
+      :paragraph("The correct views follow. M is missing, S is the wrong style and X is extra.")
     )
     blocks.push(:views(ViewsFigure {
       grid: sheet.student_grid(solid.bounds),
