@@ -1,7 +1,40 @@
 #!/bin/sh
-# Runs the built program, $PROGRAM, in an empty folder.
+# Runs each command of the built program, $PROGRAM, on a solid far larger than a class would draw.
 set -e
 
-printf '##\n\n#.\n' > step
-"$PROGRAM" lines step > out
-grep -qx 'front visible 0,0 2,0' out
+# Saves what the command prints in the file out, and checks its exit code.
+expect_exit() {
+  expected=$1
+  shift
+  code=0
+  "$PROGRAM" "$@" > out || code=$?
+  [ "$code" = "$expected" ] || { echo "$*: expected exit code $expected, but got $code"; exit 1; }
+}
+
+# A block of 30 cubes each way. It has no second solid, so the search can't stop early.
+row=$(printf '%030d' 0 | tr 0 '#')
+for _ in $(seq 30); do
+  for _ in $(seq 30); do echo "$row"; done
+  echo
+done > block
+
+expect_exit 0 lines block
+[ "$(wc -l < out)" -eq 12 ]
+mv out attempt
+
+expect_exit 0 mark block attempt
+grep -qx 'Correct: 360 of 360 units of line are right.' out
+
+echo 'top hidden 0,7 32,7' >> attempt
+expect_exit 1 mark block attempt
+grep -qx "X  top 0,7 to 32,7: there's no edge here" out
+
+expect_exit 0 ambiguity block
+grep -qx 'No second solid found' out
+
+for command in views worksheet puzzle; do
+  expect_exit 0 "$command" block
+  grep -q 'Layer 30' out
+  expect_exit 0 "$command" block --svg
+  [ "$(tail -n 1 out)" = '</svg>' ]
+done
