@@ -54,7 +54,11 @@ pub fn line_at(solid: Solid, segment: Segment) -> Style? {
     in_one = solid.has(cube_behind(solid.bounds, segment.view, one, distance))
     in_other = solid.has(cube_behind(solid.bounds, segment.view, other, distance))
     prove in_one == is_filled(solid, segment, 0, distance)
+
+    // The second column is read in the same way as the first.
     prove in_other == is_filled(solid, segment, 1, distance)
+
+    // The columns agree up to here, so there's an edge just if they now differ.
     prove is_edge(solid, segment, distance) == (in_one != in_other)
     if in_one != in_other {
       return if is_covered { :hidden } else { :visible }
