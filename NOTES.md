@@ -13,3 +13,14 @@
 4. I get full marks exactly when my lines are the right ones, and every correction is a real mistake of mine.
 5. A second solid is really a different solid, in one piece, and has exactly the same three views.
 6. If I'm told that no second solid is within some number of changes, there is none.
+
+## Other rules
+- Empty rows, columns and layers around a solid are dropped, so its lowest cubes are always in layer 1.
+- Where two cubes meet only along an edge, that edge is drawn.
+- A student's grid is square, and two units larger than the solid's longest side, so that it doesn't show a view's proportions.
+- An attempt is refused, and not marked, if a line is slanted, has no length, or has an end that isn't a point of that grid. Its words can be in capitals.
+- If a student draws a line both solid and dashed, it counts as solid. Drawing a line twice changes nothing.
+- The score is the units of line that are right, out of the correct drawing's units plus the student's extra ones. A unit in the wrong style earns nothing.
+- A view that an attempt leaves out is marked as all missing, unless it was given. Lines in a given view are ignored.
+- A second solid is any other set of cubes in the same position, even if it's the first one turned or mirrored. Only one is shown, even if several are equally near.
+- A puzzle that has a second answer is still printed.

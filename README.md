@@ -1,3 +1,51 @@
 # threeview
 
-Draws the front, top and side views of a solid made of cubes. SPEC.md has the brief.
+Draws the front, top and side views of a solid made of cubes, with dashes for hidden edges. It makes worksheets, marks a student's attempt, and looks for a second solid with the same views.
+
+Build it with `stet build -o tmp/threeview`, and then try:
+
+    tmp/threeview views examples/bracket.solid
+    tmp/threeview worksheet examples/bracket.solid --given top --svg > tmp/worksheet.svg
+    tmp/threeview mark examples/bracket.solid examples/bracket.attempt
+    tmp/threeview ambiguity examples/ambiguous.solid
+
+| Command | What it prints |
+|-|-|
+| `views SOLID` | The solid and its three views, as an answer key. |
+| `lines SOLID` | The views' lines, written as a correct attempt. |
+| `worksheet SOLID` | The solid, and grids to draw its views on. `--given front`, `top` or `side` draws that view for the student, and can be used twice. |
+| `puzzle SOLID` | The three views, and empty layers to mark the cubes in. It warns you if a second answer is within three changes. |
+| `mark SOLID ATTEMPT` | A score, each line that's missing, extra or in the wrong style, and the correct views. Pass the worksheet's `--given`, so that those views aren't marked. |
+| `ambiguity SOLID` | The nearest second solid, found by adding or removing up to three cubes, or `--changes N`. `--bare` prints just that solid, as a solid file. |
+
+Sheets are text, or with `--svg` a page to print, which adds a picture of the solid. `--first-angle` changes the layout from third angle.
+
+The exit code is 1 if an attempt has a mistake or a second solid is found, 2 for bad input, 3 if the output couldn't be written, and otherwise 0.
+
+Three changes take about a second on a solid of 30 cubes each way. Each further change multiplies the time, so that 12 can take ten seconds on a solid of 5 cubes each way, and many more may never finish.
+
+## The files
+A **solid** is its layers from the bottom up, with a blank line between them. Each is seen from above, so its last row is the front. `#` is a cube and `.` is a gap. The layers are all the same size, and the cubes are joined face to face in one piece. This is a step:
+
+    ##
+
+    #.
+
+An **attempt** has a line for each stroke of the pencil: `front`, `top` or `side`, then `visible` or `hidden`, then two or more points to join. A point is `across,up`, as numbered on the worksheet's grid. This is the step's front view:
+
+    front visible 0,0 2,0 2,1 1,1
+    front visible 1,1 1,2 0,2 0,0
+
+In both, `//` starts a comment.
+
+## How far you can trust it
+**Proved,** for every solid and every drawing:
+- The derived views have a line exactly where the solid has an edge, so there's none between cubes that form one flat face. The line is solid if any edge there is visible, and otherwise dashed. src/edges.stet defines those words.
+- A student's drawing depends only on what its lines cover, so a line counts the same whole or in parts, and in any order. A visible line overrides a hidden one there too.
+- In the views that are marked, a unit of line is a mistake exactly if it differs from the correct drawing.
+
+**Checked on every call:** a second solid has the same three views, is in one piece, and differs by at least one cube and no more than you allowed. The program stops rather than show one that doesn't. The counting of pieces and of changes is only tested.
+
+**Only tested:**
+- That the search misses nothing, and finds the nearest second solid. It's compared with brute force, which includes every ambiguous solid that fits in 3 by 2 by 3 cubes.
+- Reading the files, the score, the kind that's named for each mistake, and turning the lines into text and SVG.
