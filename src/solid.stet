@@ -1,4 +1,5 @@
 // A solid made of unit cubes. x runs from left to right, y from front to back, and z upward.
+import ./shape { is_moved, is_tight }
 
 pub data Cube { x: Int, y: Int, z: Int }
 
@@ -13,6 +14,8 @@ pub fn Bounds.holds(self, cube: Cube) -> Bool {
 }
 
 pub fn Bounds.places(self) -> List<Cube> {
+  claim every cube: Cube { result.has(cube) == @holds(cube) }
+
   var places = List<Cube>()
   for z in 0..@height {
     for y in 0..@depth {
@@ -29,11 +32,17 @@ pub fn Solid.empty(bounds: Bounds) -> Solid { Solid { bounds, cubes: Set() } }
 pub fn Solid.of(cubes: [Cube]) -> Solid {
   require not cubes.is_empty()
 
+  claim any corner: Cube { is_moved(cubes, result, corner) }
+  claim is_tight(result)
+
   (left, width) = span(cubes.map(cube => cube.x))
   (front, depth) = span(cubes.map(cube => cube.y))
   (bottom, height) = span(cubes.map(cube => cube.z))
   var solid = Solid.empty(Bounds { width, depth, height })
-  for cube in cubes {
+  spec lowest = Cube { x: left, y: front, z: bottom }
+  for at, cube in cubes {
+    invariant is_moved(cubes[..at], solid, lowest)
+
     solid.add(Cube { x: cube.x - left, y: cube.y - front, z: cube.z - bottom })
   }
 
