@@ -6,6 +6,7 @@
 import ./drawing { Drawing, Segment }
 import ./edges { true_line }
 import ./projection { line_at, outline, project }
+import ./shape { changes_between, is_one_piece }
 import ./solid { Cube, Solid }
 
 // Returns a second solid that's as few changes away as any, or none if that takes more than
@@ -16,7 +17,7 @@ pub fn second_solid(solid: Solid, max_changes: Int) -> Solid? {
   }
 
   claim if result is some(second) {
-    1 <= solid.distance(second) <= max_changes and second.loose_cube() is none
+    1 <= changes_between(solid, second) <= max_changes and is_one_piece(second)
   }
 
   second = try propose(solid, max_changes)

@@ -26,3 +26,67 @@ pub spec fn is_moved(cubes: [Cube], solid: Solid, corner: Cube) -> Bool {
       any from in cubes { lands_on(from, to, corner) }
     })
 }
+
+pub spec fn share_a_face(one: Cube, other: Cube) -> Bool {
+  (one.x - other.x).abs() + (one.y - other.y).abs() + (one.z - other.z).abs() == 1
+}
+
+// Whether the solid's cubes that are in `part` could be lifted away without breaking a joint.
+pub spec fn comes_away(solid: Solid, part: Set<Cube>) -> Bool {
+  every one in solid.cubes {
+    every other in solid.cubes {
+      if part.has(one) and share_a_face(one, other) { part.has(other) }
+    }
+  }
+}
+
+// Two cubes are joined if neither comes away without the other.
+pub spec fn is_joined(solid: Solid, one: Cube, other: Cube) -> Bool {
+  every part: Set<Cube> {
+    if comes_away(solid, part) { part.has(one) == part.has(other) }
+  }
+}
+
+pub spec fn is_one_piece(solid: Solid) -> Bool {
+  every one in solid.cubes {
+    every other in solid.cubes { is_joined(solid, one, other) }
+  }
+}
+
+// The places where just one of two solids has a cube.
+pub spec fn differences(one: Solid, other: Solid) -> [Cube] {
+  opaque
+
+  claim every place: Cube {
+    result.has(place) == (one.cubes.has(place) != other.cubes.has(place))
+  }
+
+  claim result.all_distinct(place => place)
+
+  one.cubes.keys().filter(cube => not other.cubes.has(cube))
+    + other.cubes.keys().filter(cube => not one.cubes.has(cube))
+}
+
+// The number of cubes to add or remove, to turn one solid into the other.
+pub spec fn changes_between(one: Solid, other: Solid) -> Int { differences(one, other).size }
+
+// Any list of the differences will do to count them.
+pub proof fn count_changes(one: Solid, other: Solid, places: [Cube]) {
+  claim if differences(one, other).all(place => places.has(place)) {
+    changes_between(one, other) <= places.size
+  }
+
+  claim if places.all_distinct(place => place)
+      and places.all(place => differences(one, other).has(place)) {
+    changes_between(one, other) >= places.size
+  }
+
+  if differences(one, other).all(place => places.has(place)) {
+    pigeonhole(differences(one, other), place => place, places)
+  }
+
+  if places.all_distinct(place => place)
+      and places.all(place => differences(one, other).has(place)) {
+    pigeonhole(places, place => place, differences(one, other))
+  }
+}

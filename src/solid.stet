@@ -1,5 +1,7 @@
 // A solid made of unit cubes. x runs from left to right, y from front to back, and z upward.
-import ./shape { is_moved, is_tight }
+import ./shape {
+  changes_between, comes_away, is_joined, is_moved, is_one_piece, is_tight, share_a_face,
+}
 
 pub data Cube { x: Int, y: Int, z: Int }
 
@@ -71,27 +73,58 @@ pub fn Solid.toggle(edit self, cube: Cube) {
 
 // Returns the number of cubes to add or remove to get the other solid.
 pub fn Solid.distance(self, other: Solid) -> Int {
-  @cubes.difference(other.cubes).size + other.cubes.difference(@cubes).size
+  claim result == changes_between(self, other)
+
+  (removed, added) = (@cubes.difference(other.cubes), other.cubes.difference(@cubes))
+  proof shape.count_changes(self, other, removed.keys() + added.keys())
+  removed.size + added.size
 }
 
 // Returns a cube that isn't joined face to face to the first one, even by way of others.
 pub fn Solid.loose_cube(self) -> Cube? {
+  claim (result is none) == is_one_piece(self)
+  claim if result is some(loose) {
+    @cubes.has(loose) and not is_joined(self, @cubes.key_at(0), loose)
+  }
+
   if @cubes.is_empty() { return none }
 
   // A Set keeps its order, so this one is also the queue of cubes to visit.
   var reached = Set.of([@cubes.key_at(0)]), visited = 0
   while visited < reached.size {
-    for neighbor in neighbors(reached.key_at(visited)) {
+    invariant reached.has(@cubes.key_at(0))
+    invariant every cube in reached { @cubes.has(cube) and is_joined(self, @cubes.key_at(0), cube) }
+    invariant 0 <= visited <= reached.size
+    invariant every at in 0..visited {
+      every cube in @cubes {
+        if share_a_face(reached.key_at(at), cube) { reached.has(cube) }
+      }
+    }
+
+    spec before = reached
+    for at, neighbor in neighbors(reached.key_at(visited)) {
+      invariant before.keys().is_prefix_of(reached.keys())
+      invariant every cube in reached {
+        @cubes.has(cube) and is_joined(self, @cubes.key_at(0), cube)
+      }
+
+      invariant every cube in neighbors(before.key_at(visited))[..at] {
+        if @cubes.has(cube) { reached.has(cube) }
+      }
+
       if @has(neighbor) { reached.add(neighbor) }
     }
 
     visited += 1
   }
 
+  prove comes_away(self, reached)
   @cubes.keys().first_where(cube => not reached.has(cube))
 }
 
 fn neighbors(cube: Cube) -> [Cube; 6] {
+  claim every other: Cube { result.has(other) == share_a_face(cube, other) }
+
   [
     Cube { ..cube, x: cube.x - 1 },
     Cube { ..cube, x: cube.x + 1 },

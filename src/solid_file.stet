@@ -1,13 +1,13 @@
 // A solid as text: its layers from the bottom up, with a blank line between them. Each is seen from
 // above, so its last row is the front. `#` is a cube and `.` is a gap.
 import ./input { Invalid, Line }
-import ./shape { is_tight }
+import ./shape { is_one_piece, is_tight }
 import ./solid { Cube, Solid }
 
 type Layer = List<Line>
 
 pub fn parse(text: Str) -> Solid {
-  claim if succeeds { is_tight(result) }
+  claim if succeeds { is_tight(result) and is_one_piece(result) }
 
   layers = split_layers(text)
   var cubes = List<Cube>()
