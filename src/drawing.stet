@@ -116,18 +116,95 @@ pub proof fn parts_count_as_the_whole(
 }
 
 pub fn Drawing.only(self, views: [View]) -> Drawing {
+  claim every segment: Segment {
+    result.style_at(segment) == if views.has(segment.view) { @style_at(segment) } else { none }
+  }
+
   Drawing { styles: @styles.filter((segment, _) => views.has(segment.view)) }
 }
 
 // Returns one view's lines of one style, each as long as it can be.
 pub fn Drawing.strokes(self, view: View, style: Style) -> List<Stroke> {
+  claim every segment: Segment {
+    is_covered(result, segment) == (segment.view == view and @style_at(segment) == style)
+  }
+
+  claim are_apart(result)
+
   join(@styles.keys().filter(segment => segment.view == view and @style_at(segment) == style))
 }
 
-// Joins segments that follow on from each other. They can be in any order, but not repeated.
+// Returns all the lines, view by view.
+pub fn Drawing.lines(self) -> List<(Stroke, Style)> {
+  claim every segment: Segment {
+    every style: Style {
+      is_drawn(result, segment, style) == (@style_at(segment) == style)
+    }
+  }
+
+  var lines = List<(Stroke, Style)>()
+  for view in View.all {
+    for style in Style.all {
+      lines.append(@strokes(view, style).map(stroke => (stroke, style)))
+    }
+  }
+
+  lines
+}
+
+pub spec fn is_covered(strokes: [Stroke], segment: Segment) -> Bool {
+  any stroke in strokes { covers(stroke, segment) }
+}
+
+// Whether two strokes overlap or meet end to end, so that they could be drawn as one.
+pub spec fn run_together(one: Stroke, other: Stroke) -> Bool {
+  one.view == other.view
+    and one.direction == other.direction
+    and one.level == other.level
+    and one.start <= other.end
+    and other.start <= one.end
+}
+
+pub spec fn are_apart(strokes: [Stroke]) -> Bool {
+  every later in 0..strokes.size {
+    every earlier in 0..later { not run_together(strokes[earlier], strokes[later]) }
+  }
+}
+
+// Whether a stroke ends by this point, in the order that `join` works in.
+spec fn ends_by(stroke: Stroke, view: View, direction: Direction, level: Int, at: Int) -> Bool {
+  (Int(stroke.view), Int(stroke.direction), stroke.level, stroke.end)
+    <= (Int(view), Int(direction), level, at)
+}
+
+// Joins segments that follow on from each other. They can be in any order.
 pub fn join(segments: [Segment]) -> List<Stroke> {
+  proved require segments.all_distinct(segment => segment)
+
+  claim every segment: Segment { is_covered(result, segment) == segments.has(segment) }
+  claim are_apart(result)
+
   var strokes = List<Stroke>()
-  for segment in segments.sorted_by(it => (Int(it.view), Int(it.direction), it.level, it.start)) {
+  sorted = segments.sorted_by(it => (Int(it.view), Int(it.direction), it.level, it.start))
+  prove sorted.all_distinct(segment => segment)
+  for at, segment in sorted {
+    invariant every other: Segment { is_covered(strokes, other) == sorted[..at].has(other) }
+    invariant every later in 0..strokes.size {
+      every earlier in 0..later {
+        ends_by(
+          strokes[earlier],
+          strokes[later].view,
+          strokes[later].direction,
+          strokes[later].level,
+          strokes[later].start - 1,
+        )
+      }
+    }
+
+    invariant if strokes.last() is some(last) and at < sorted.size {
+      ends_by(last, sorted[at].view, sorted[at].direction, sorted[at].level, sorted[at].start)
+    }
+
     Segment { view, direction, level, start } = segment
     var stroke = Stroke { view, direction, level, start, end: start + 1 }
     if strokes.last() is some(last)
@@ -159,9 +236,20 @@ pub fn Stroke.between(view: View, a: Point, b: Point) -> Stroke? {
 }
 
 pub fn Stroke.ends(self) -> (Point, Point) {
+  claim every segment: Segment {
+    covers(self, segment) == (segment.view == @view and lies_between(segment, result.0, result.1))
+  }
+
   match @direction {
     :horizontal => (Point { x: @start, y: @level }, Point { x: @end, y: @level })
     :vertical => (Point { x: @level, y: @start }, Point { x: @level, y: @end })
+  }
+}
+
+pub spec fn lies_between(segment: Segment, from: Point, to: Point) -> Bool {
+  match segment.direction {
+    :horizontal => from.y == segment.level == to.y and from.x <= segment.start < to.x
+    :vertical => from.x == segment.level == to.x and from.y <= segment.start < to.y
   }
 }
 

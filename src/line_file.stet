@@ -50,15 +50,15 @@ fn parse_point(word: Str, grid_size: Int) -> Point? {
 }
 
 pub fn format(drawing: Drawing) -> Text {
-  var text = ""
-  for view in View.all {
-    for style in Style.all {
-      for stroke in drawing.strokes(view, style) {
-        (from, to) = stroke.ends()
-        text.add("{view.name} {style.name} {from} {to}\n")
-      }
-    }
-  }
+  // There's one row for each of the drawing's lines, and nothing else.
+  claim result == drawing.lines().flat_map(line => row(line.0, line.1).bytes)
 
+  var text = ""
+  for (stroke, style) in drawing.lines() { text.add(row(stroke, style)) }
   text
+}
+
+fn row(stroke: Stroke, style: Style) -> Text {
+  (from, to) = stroke.ends()
+  "{stroke.view.name} {style.name} {from} {to}\n"
 }

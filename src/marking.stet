@@ -1,5 +1,5 @@
 // Compares a student's lines with the right ones, a unit at a time.
-import ./drawing { Drawing, Segment, Stroke, Style, View }
+import ./drawing { Drawing, Segment, Stroke, Style, View, covers, run_together }
 
 pub table Mistake   | letter: Str | wording: Str {
   missing_visible   | "M"         | "a visible line is missing"
@@ -38,6 +38,19 @@ pub fn mark(expected: Drawing, attempt: Drawing, given: [View]) -> Marks {
       or result.mistakes.has(segment) == (attempt.style_at(segment) != expected.style_at(segment))
   }
 
+  // The score is the units that are right, out of the correct drawing's and the extra ones.
+  claim result.right == marked_units(expected, given)
+    .count(unit => attempt.style_at(unit) == expected.style_at(unit))
+
+  claim result.total()
+    == marked_units(expected, given).size
+      + marked_units(attempt, given).count(unit => expected.style_at(unit) is none)
+
+  // Full marks are for the right lines, and for nothing else.
+  claim (result.right == result.total()) == every segment: Segment {
+    given.has(segment.view) or attempt.style_at(segment) == expected.style_at(segment)
+  }
+
   var segments = Set.of(expected.styles.keys())
   segments.extend(attempt.styles.keys())
 
@@ -50,7 +63,65 @@ pub fn mark(expected: Drawing, attempt: Drawing, given: [View]) -> Marks {
     }
   }
 
+  prove right == segments.keys()
+    .count(unit => not given.has(unit.view) and attempt.style_at(unit) == expected.style_at(unit))
+  prove right + mistakes.size == segments.keys().count(unit => not given.has(unit.view))
+  proof count_both_drawings(expected, attempt, given, segments.keys())
   Marks { right, mistakes }
+}
+
+pub spec fn marked_units(drawing: Drawing, given: [View]) -> [Segment] {
+  opaque
+
+  claim every unit: Segment {
+    result.has(unit) == (drawing.style_at(unit) is not none and not given.has(unit.view))
+  }
+
+  claim result.all_distinct(unit => unit)
+
+  drawing.styles.keys().filter(unit => not given.has(unit.view))
+}
+
+// `mark` counts along one list of both drawings' units, where its claims count along each drawing.
+proof fn count_both_drawings(expected: Drawing, attempt: Drawing, given: [View], units: [Segment]) {
+  require units.all_distinct(unit => unit)
+  require every unit: Segment {
+    units.has(unit) == (expected.style_at(unit) is not none or attempt.style_at(unit) is not none)
+  }
+
+  claim units.count(
+    unit => not given.has(unit.view) and attempt.style_at(unit) == expected.style_at(unit)
+  )
+    == marked_units(expected, given)
+      .count(unit => attempt.style_at(unit) == expected.style_at(unit))
+
+  claim units.count(unit => not given.has(unit.view))
+    == marked_units(expected, given).size
+      + marked_units(attempt, given).count(unit => expected.style_at(unit) is none)
+
+  same_size(
+    units.filter(
+      unit => not given.has(unit.view) and attempt.style_at(unit) == expected.style_at(unit)
+    ),
+    marked_units(expected, given).filter(unit => attempt.style_at(unit) == expected.style_at(unit)),
+  )
+
+  same_size(
+    units.filter(unit => not given.has(unit.view)),
+    marked_units(expected, given)
+      + marked_units(attempt, given).filter(unit => expected.style_at(unit) is none),
+  )
+}
+
+proof fn same_size(one: [Segment], other: [Segment]) {
+  require one.all_distinct(segment => segment), other.all_distinct(segment => segment)
+  require every segment in one { other.has(segment) }
+  require every segment in other { one.has(segment) }
+
+  claim one.size == other.size
+
+  pigeonhole(one, segment => segment, other)
+  pigeonhole(other, segment => segment, one)
 }
 
 // Extra lines count against the student, so filling the grid doesn't pay.
@@ -58,11 +129,41 @@ pub fn Marks.total(self) -> Int { @right + @mistakes.size }
 
 // Returns the mistakes view by view, joined into lines that are as long as they can be.
 pub fn corrections(mistakes: Map<Segment, Mistake>) -> List<(Stroke, Mistake)> {
+  claim every segment: Segment {
+    every kind: Mistake {
+      is_listed(result, segment, kind) == (mistakes.get(segment) == kind)
+    }
+  }
+
+  // No unit is listed twice, and no correction is cut in two.
+  claim are_listed_apart(result)
+
   var lines = List<(Stroke, Mistake)>()
-  for kind in Mistake.all {
+  for at, kind in Mistake.all {
+    invariant every segment: Segment {
+      every other: Mistake {
+        is_listed(lines, segment, other) == (Int(other) < at and mistakes.get(segment) == other)
+      }
+    }
+
+    invariant every line in lines { Int(line.1) < at }
+    invariant are_listed_apart(lines)
+
     segments = mistakes.keys().filter(segment => mistakes.get(segment) == kind)
-    for stroke in drawing.join(segments) { lines.push((stroke, kind)) }
+    lines.append(drawing.join(segments).map(stroke => (stroke, kind)))
   }
 
   lines.sorted_by(((stroke, _)) => Int(stroke.view))
+}
+
+pub spec fn is_listed(lines: [(Stroke, Mistake)], segment: Segment, kind: Mistake) -> Bool {
+  any line in lines { line.1 == kind and covers(line.0, segment) }
+}
+
+pub spec fn are_listed_apart(lines: [(Stroke, Mistake)]) -> Bool {
+  every later in 0..lines.size {
+    every earlier in 0..later {
+      lines[earlier].1 != lines[later].1 or not run_together(lines[earlier].0, lines[later].0)
+    }
+  }
 }
