@@ -1,5 +1,7 @@
 // What a view has to show, in terms of the solid's edges. Only claims use this module, and it
 // shares no function with the code that they check.
+part proofs/edges
+
 import ./drawing { Segment, Style, View }
 import ./solid { Cube, Solid }
 
@@ -74,4 +76,38 @@ pub spec fn borders(cube: Cube, segment: Segment) -> Bool {
 
 pub proof fn every_line_borders_a_cube(solid: Solid, segment: Segment) {
   claim true_line(solid, segment) is none or any cube in solid.cubes { borders(cube, segment) }
+}
+
+pub spec fn have_same_views(one: Solid, other: Solid) -> Bool {
+  every segment: Segment { true_line(one, segment) == true_line(other, segment) }
+}
+
+// A line depends only on the cubes that it borders, and not on the others or on the bounds.
+pub proof fn only_bordering_cubes_change_a_line(one: Solid, other: Solid, segment: Segment) {
+  claim true_line(one, segment) == true_line(other, segment) or any cube: Cube {
+    borders(cube, segment) and one.cubes.has(cube) != other.cubes.has(cube)
+  }
+
+  if agree_beside(one, other, segment) {
+    edges_carry_over(one, other, segment)
+    edges_carry_over(other, one, segment)
+  }
+}
+
+// No solid with the same views has a cube outside this one's bounds.
+pub proof fn views_fix_the_bounds(solid: Solid, other: Solid) {
+  require have_same_views(solid, other)
+
+  claim every cube in other.cubes { solid.bounds.holds(cube) }
+
+  prove every cube in other.cubes { solid.bounds.holds(cube) } by {
+    // Each row through the cube ends at a line, and a cube of the first solid has to border that.
+    Cube { x, y, z } = cube
+    top_side = Segment { view: :front, direction: :horizontal, level: z + 1, start: x }
+    right_side = Segment { view: :front, direction: :vertical, level: x + 1, start: z }
+    from_above = Segment { view: :top, direction: :vertical, level: x + 1, start: y }
+    every_line_borders_a_cube(solid, end_of_row(other, top_side, y))
+    every_line_borders_a_cube(solid, end_of_row(other, right_side, y))
+    every_line_borders_a_cube(solid, end_of_row(other, from_above, other.bounds.height - 1 - z))
+  }
 }
