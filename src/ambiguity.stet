@@ -3,11 +3,18 @@
 // Adding or removing a cube only changes lines on its own outline. So after a first change, a line
 // that has gone wrong can only be mended by a cube in one of the two columns beside it, and the
 // search tries just those. It stays within the solid's bounds, since the views fix them.
-import ./drawing { Drawing, Segment }
-import ./edges { true_line }
+part proofs/ambiguity
+
+import ./drawing { Direction, Drawing, Segment, View }
+import ./edges { borders, have_same_views, true_line }
 import ./projection { line_at, outline, project }
-import ./shape { changes_between, is_one_piece }
-import ./solid { Cube, Solid }
+import ./shape { changes_between, differences, have_same_cubes, is_one_piece }
+import ./solid { Bounds, Cube, Solid }
+
+// Whether `other` is a different solid, in one piece, that has the same views.
+pub spec fn is_second_solid(solid: Solid, other: Solid) -> Bool {
+  have_same_views(solid, other) and is_one_piece(other) and changes_between(solid, other) >= 1
+}
 
 // Returns a second solid that's as few changes away as any, or none if that takes more than
 // `max_changes`.
@@ -20,6 +27,14 @@ pub fn second_solid(solid: Solid, max_changes: Int) -> Solid? {
     1 <= changes_between(solid, second) <= max_changes and is_one_piece(second)
   }
 
+  // No second solid is missed, and none is nearer than the one that's found.
+  claim every other: Solid {
+    if is_second_solid(solid, other) and changes_between(solid, other) <= max_changes {
+      result is some(second) and changes_between(solid, second) <= changes_between(solid, other)
+    }
+  }
+
+  // `propose` is proved to pass these checks. They stay for builds that skip the proofs.
   second = try propose(solid, max_changes)
   if project(second).styles != project(solid).styles { panic("the second solid has other views") }
   if not (1 <= solid.distance(second) <= max_changes) { panic("the search miscounted its changes") }
@@ -37,8 +52,27 @@ type Search {
 }
 
 fn propose(solid: Solid, max_changes: Int) -> Solid? {
+  claim if result is some(second) {
+    is_second_solid(solid, second) and changes_between(solid, second) <= max_changes
+  }
+
+  claim every other: Solid {
+    if is_second_solid(solid, other) and changes_between(solid, other) <= max_changes {
+      result is some(second) and changes_between(solid, second) <= changes_between(solid, other)
+    }
+  }
+
   var search = Search { target: project(solid), candidate: solid, settled: Set() }
-  for changes in 1..=min(max_changes, solid.bounds.places().size) {
+  spec start = search
+  places = solid.bounds.places()
+  proof every_second_solid_is_a_goal(solid, search, places)
+  for changes in 1..min(max_changes, places.size) + 1 {
+    invariant has_same_task(search, start) and is_restored(search, start)
+    invariant every other: Solid {
+      if is_second_solid(solid, other) { changes_between(solid, other) >= changes }
+    }
+
+    proof nothing_is_lost(search, start, changes)
     if search.try_changes([], changes) { return search.candidate }
   }
 
@@ -48,6 +82,12 @@ fn propose(solid: Solid, max_changes: Int) -> Solid? {
 // Returns true if up to `changes` more changes make the candidate fit, and otherwise leaves it as
 // it was. `wrong` has the segments where it now differs from the target.
 fn Search.try_changes(edit self, wrong: [Segment], changes: Int) -> Bool {
+  proved require lists_what_is_wrong(wrong, @candidate, @target) and changes >= 1
+
+  claim has_same_task(self, old self)
+  claim if result { can_reach(old self, @candidate, changes) } else { is_restored(self, old self) }
+  claim result or every goal: Solid { not can_reach(old self, goal, changes) }
+
   // With no line to mend, the candidate is the original or is in pieces, and any change may help.
   places = if wrong.first() is some(segment) {
     @places_beside(segment)
@@ -55,27 +95,72 @@ fn Search.try_changes(edit self, wrong: [Segment], changes: Int) -> Bool {
     @candidate.bounds.places()
   }
 
+  proof some_place_leads_there(self, wrong, places, changes)
   var tried = List<Cube>()
-  for place in places {
+  for at, place in places {
+    invariant has_same_task(self, old self) and have_same_cubes(@candidate, old @candidate)
+    invariant every cube: Cube {
+      @settled.has(cube) == ((old @settled).has(cube) or tried.has(cube))
+    }
+
+    invariant tried.all_distinct(cube => cube)
+    invariant every cube in tried { places[..at].has(cube) and not (old @settled).has(cube) }
+    invariant every goal: Solid {
+      if can_reach(old self, goal, changes) {
+        every cube in places[..at] { not is_changed(old self, goal, cube) }
+      }
+    }
+
     if not @settled.add(place) { continue }
     tried.push(place)
+    proof nothing_is_lost(self, old self, changes)
     if @try_place(place, wrong, changes - 1) { return true }
   }
 
-  for place in tried { @settled.swap_remove(place) }
+  for at, place in tried {
+    invariant every cube: Cube {
+      @settled.has(cube) == ((old @settled).has(cube) or tried[at..].has(cube))
+    }
+
+    @settled.swap_remove(place)
+  }
+
   false
 }
 
 fn Search.try_place(edit self, place: Cube, wrong: [Segment], changes_left: Int) -> Bool {
+  proved require lists_what_is_wrong(wrong, @candidate, @target)
+  proved require @settled.has(place) and changes_left >= 0
+
+  claim has_same_task(self, old self)
+  claim if result {
+    can_reach_by(old self, place, @candidate, changes_left + 1)
+  } else {
+    is_restored(self, old self)
+  }
+
+  claim result or every goal: Solid { not can_reach_by(old self, place, goal, changes_left + 1) }
+
   touched = outline(place)
   var still_wrong = wrong.filter(segment => not touched.has(segment))
-  if fewest_changes(still_wrong) > changes_left { return false }
+  if fewest_changes(still_wrong) > changes_left {
+    proof too_much_is_untouched(self, place, still_wrong, changes_left)
+    return false
+  }
 
   @candidate.toggle(place)
-  for segment in touched {
+  proof other_lines_stay(old @candidate, @candidate, place)
+  for at, segment in touched {
+    invariant still_wrong.all_distinct(other => other)
+    invariant every other: Segment {
+      still_wrong.has(other)
+        == (is_wrong(@candidate, @target, other) and not touched[at..].has(other))
+    }
+
     if line_at(@candidate, segment) != @target.style_at(segment) { still_wrong.push(segment) }
   }
 
+  proof after_a_change(old self, self, place, still_wrong, changes_left)
   if still_wrong.is_empty() and @candidate.loose_cube() is none { return true }
   if changes_left >= max(fewest_changes(still_wrong), 1)
       and @try_changes(still_wrong, changes_left) {
@@ -88,8 +173,18 @@ fn Search.try_place(edit self, place: Cube, wrong: [Segment], changes_left: Int)
 
 // A change can mend at most two segments of each direction in each view.
 fn fewest_changes(wrong: [Segment]) -> Int {
+  claim needs_at_least(wrong, result)
+
   var counts = [0; 6], most = 0
-  for segment in wrong {
+  for at, segment in wrong {
+    invariant every view: View {
+      every direction: Direction {
+        counts[2 * Int(view) + Int(direction)] == count_of_kind(wrong[..at], view, direction)
+      }
+    }
+
+    invariant any kind in 0..6 { most <= counts[kind] }
+
     edit count = counts[2 * Int(segment.view) + Int(segment.direction)]
     count += 1
     most = max(most, count)
@@ -99,11 +194,29 @@ fn fewest_changes(wrong: [Segment]) -> Int {
 }
 
 fn Search.places_beside(self, segment: Segment) -> List<Cube> {
+  claim every place: Cube {
+    result.has(place) == (@candidate.bounds.holds(place) and borders(place, segment))
+  }
+
   bounds = @candidate.bounds
   (one, other) = projection.squares_beside(segment)
   var places = List<Cube>()
-  for square in [one, other] {
+  for side, square in [one, other] {
+    invariant every cube: Cube {
+      places.has(cube)
+        == (bounds.holds(cube)
+          and borders(cube, segment)
+          and comes_before(cube, bounds, segment, side, 0))
+    }
+
     for distance in 0..projection.extent(bounds, segment.view).deep {
+      invariant every cube: Cube {
+        places.has(cube)
+          == (bounds.holds(cube)
+            and borders(cube, segment)
+            and comes_before(cube, bounds, segment, side, distance))
+      }
+
       place = projection.cube_behind(bounds, segment.view, square, distance)
       if bounds.holds(place) { places.push(place) }
     }

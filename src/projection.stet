@@ -73,6 +73,7 @@ pub fn line_at(solid: Solid, segment: Segment) -> Style? {
 // Returns the outline of a cube in each view. No other line depends on whether that cube is there.
 pub fn outline(cube: Cube) -> [Segment; 12] {
   claim every segment: Segment { result.has(segment) == borders(cube, segment) }
+  claim result.all_distinct(segment => segment)
 
   Cube { x, y, z } = cube
   [

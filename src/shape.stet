@@ -90,3 +90,31 @@ pub proof fn count_changes(one: Solid, other: Solid, places: [Cube]) {
     pigeonhole(places, place => place, differences(one, other))
   }
 }
+
+pub spec fn have_same_cubes(one: Solid, other: Solid) -> Bool {
+  every cube: Cube { one.cubes.has(cube) == other.cubes.has(cube) }
+}
+
+pub spec fn differ_only_at(one: Solid, other: Solid, place: Cube) -> Bool {
+  every cube: Cube {
+    (one.cubes.has(cube) != other.cubes.has(cube)) == (cube == place)
+  }
+}
+
+// The order of a solid's cubes doesn't matter, and nor do its bounds.
+pub proof fn same_cubes_are_equally_far(one: Solid, other: Solid, goal: Solid) {
+  require have_same_cubes(one, other)
+
+  claim changes_between(one, goal) == changes_between(other, goal)
+
+  count_changes(one, goal, differences(other, goal))
+}
+
+pub proof fn one_change_is_one_step(before: Solid, after: Solid, place: Cube, goal: Solid) {
+  require differ_only_at(before, after, place)
+  require before.cubes.has(place) != goal.cubes.has(place)
+
+  claim changes_between(before, goal) == changes_between(after, goal) + 1
+
+  count_changes(before, goal, differences(after, goal) + [place])
+}

@@ -1,6 +1,7 @@
 // A solid made of unit cubes. x runs from left to right, y from front to back, and z upward.
 import ./shape {
-  changes_between, comes_away, is_joined, is_moved, is_one_piece, is_tight, share_a_face,
+  changes_between, comes_away, differ_only_at, is_joined, is_moved, is_one_piece, is_tight,
+  share_a_face,
 }
 
 pub data Cube { x: Int, y: Int, z: Int }
@@ -68,6 +69,8 @@ pub fn Solid.add(edit self, cube: Cube) {
 
 // Removes the cube if it's there, and adds it if it isn't.
 pub fn Solid.toggle(edit self, cube: Cube) {
+  claim differ_only_at(old self, self, cube) and @bounds == old @bounds
+
   if not @cubes.swap_remove(cube) { @add(cube) }
 }
 

@@ -1,0 +1,304 @@
+// Why the search misses nothing. A goal is any solid that it might have to find, and each step of
+// the search claims to succeed if a goal is within its reach.
+part of ambiguity
+
+// Whether the solid would do as an answer.
+spec fn fits(solid: Solid, target: Drawing) -> Bool {
+  is_one_piece(solid)
+    and every segment: Segment { true_line(solid, segment) == target.style_at(segment) }
+}
+
+spec fn is_wrong(candidate: Solid, target: Drawing, segment: Segment) -> Bool {
+  true_line(candidate, segment) != target.style_at(segment)
+}
+
+// Whether `wrong` has each segment where the candidate differs from the target, once.
+spec fn lists_what_is_wrong(wrong: [Segment], candidate: Solid, target: Drawing) -> Bool {
+  wrong.all_distinct(segment => segment)
+    and every segment: Segment { wrong.has(segment) == is_wrong(candidate, target, segment) }
+}
+
+spec fn is_changed(search: Search, goal: Solid, place: Cube) -> Bool {
+  search.candidate.cubes.has(place) != goal.cubes.has(place)
+}
+
+spec fn is_near(search: Search, goal: Solid, changes: Int) -> Bool {
+  fits(goal, search.target)
+    and (every cube in goal.cubes { search.candidate.bounds.holds(cube) })
+    and 1 <= changes_between(search.candidate, goal) <= changes
+}
+
+// Whether the goal is up to this many changes away, and none of them is at a settled place.
+spec fn can_reach(search: Search, goal: Solid, changes: Int) -> Bool {
+  is_near(search, goal, changes)
+    and every place in search.settled { not is_changed(search, goal, place) }
+}
+
+// The same, where one change is at `first`, which has just been settled.
+spec fn can_reach_by(search: Search, first: Cube, goal: Solid, changes: Int) -> Bool {
+  is_near(search, goal, changes)
+    and every place in search.settled { is_changed(search, goal, place) == (place == first) }
+}
+
+spec fn has_same_task(now: Search, before: Search) -> Bool {
+  identical(now.target, before.target) and now.candidate.bounds == before.candidate.bounds
+}
+
+// Undoing a change can leave a Set in another order, so this isn't `identical`.
+spec fn is_restored(now: Search, before: Search) -> Bool {
+  have_same_cubes(now.candidate, before.candidate)
+    and every place: Cube { now.settled.has(place) == before.settled.has(place) }
+}
+
+spec fn count_of_kind(wrong: [Segment], view: View, direction: Direction) -> Int {
+  wrong.count(segment => segment.view == view and segment.direction == direction)
+}
+
+// Whether one direction of one view has more wrong segments than fewer changes could mend.
+spec fn needs_at_least(wrong: [Segment], changes: Int) -> Bool {
+  changes <= 0 or any view: View {
+    any direction: Direction { count_of_kind(wrong, view, direction) > 2 * (changes - 1) }
+  }
+}
+
+// The level and the start of a cube's lower or left side, which is 0, or of the opposite one.
+spec fn side_of(cube: Cube, view: View, direction: Direction, side: Int) -> (Int, Int) {
+  across = if view == :side { cube.y } else { cube.x }
+  up = if view == :top { cube.y } else { cube.z }
+  if direction == :horizontal { (up + side, across) } else { (across + side, up) }
+}
+
+proof fn a_change_mends_two(wrong: [Segment], places: [Cube], view: View, direction: Direction) {
+  require wrong.all_distinct(segment => segment)
+  require every segment in wrong {
+    any place in places { borders(place, segment) }
+  }
+
+  claim count_of_kind(wrong, view, direction) <= 2 * places.size
+
+  pigeonhole(
+    wrong.filter(segment => segment.view == view and segment.direction == direction),
+    segment => (segment.level, segment.start),
+    places.map(place => side_of(place, view, direction, 0))
+      + places.map(place => side_of(place, view, direction, 1)),
+  )
+}
+
+proof fn enough_places(wrong: [Segment], places: [Cube], changes: Int) {
+  require wrong.all_distinct(segment => segment), needs_at_least(wrong, changes)
+  require every segment in wrong {
+    any place in places { borders(place, segment) }
+  }
+
+  claim places.size >= changes
+
+  prove every view: View {
+    every direction: Direction { count_of_kind(wrong, view, direction) <= 2 * places.size }
+  } by {
+    a_change_mends_two(wrong, places, view, direction)
+  }
+}
+
+// The lines that the first change doesn't touch have to be mended by the others.
+proof fn untouched_lines_need_other_changes(
+  search: Search,
+  first: Cube,
+  goal: Solid,
+  wrong: [Segment],
+  changes: Int,
+) {
+  require fits(goal, search.target), is_changed(search, goal, first)
+  require wrong.all_distinct(segment => segment), needs_at_least(wrong, changes)
+  require every segment in wrong {
+    is_wrong(search.candidate, search.target, segment) and not borders(first, segment)
+  }
+
+  claim changes_between(search.candidate, goal) > changes
+
+  others = differences(search.candidate, goal).filter(place => place != first)
+  prove every segment in wrong {
+    any place in others { borders(place, segment) }
+  } by {
+    edges.only_bordering_cubes_change_a_line(search.candidate, goal, segment)
+  }
+
+  enough_places(wrong, others, changes)
+  shape.count_changes(search.candidate, goal, others + [first])
+}
+
+proof fn wrong_lines_need_changes(
+  candidate: Solid,
+  target: Drawing,
+  goal: Solid,
+  wrong: [Segment],
+  changes: Int,
+) {
+  require fits(goal, target), lists_what_is_wrong(wrong, candidate, target)
+  require needs_at_least(wrong, changes)
+
+  claim changes_between(candidate, goal) >= changes
+
+  places = differences(candidate, goal)
+  prove every segment in wrong {
+    any place in places { borders(place, segment) }
+  } by {
+    edges.only_bordering_cubes_change_a_line(candidate, goal, segment)
+  }
+
+  enough_places(wrong, places, changes)
+}
+
+proof fn same_cubes_look_the_same(one: Solid, other: Solid) {
+  require have_same_cubes(one, other)
+
+  claim have_same_views(one, other)
+  claim is_one_piece(one) == is_one_piece(other)
+
+  prove every segment: Segment { true_line(one, segment) == true_line(other, segment) } by {
+    edges.only_bordering_cubes_change_a_line(one, other, segment)
+  }
+
+  prove every part: Set<Cube> { shape.comes_away(one, part) == shape.comes_away(other, part) }
+}
+
+// The first pruning loses no goal.
+proof fn too_much_is_untouched(search: Search, first: Cube, wrong: [Segment], changes_left: Int) {
+  require search.settled.has(first)
+  require wrong.all_distinct(segment => segment), needs_at_least(wrong, changes_left + 1)
+  require every segment in wrong {
+    is_wrong(search.candidate, search.target, segment) and not borders(first, segment)
+  }
+
+  claim every goal: Solid { not can_reach_by(search, first, goal, changes_left + 1) } by {
+    if can_reach_by(search, first, goal, changes_left + 1) {
+      untouched_lines_need_other_changes(search, first, goal, wrong, changes_left + 1)
+    }
+  }
+}
+
+proof fn other_lines_stay(before: Solid, after: Solid, place: Cube) {
+  require shape.differ_only_at(before, after, place)
+
+  claim every segment: Segment {
+    borders(place, segment) or true_line(after, segment) == true_line(before, segment)
+  } by {
+    edges.only_bordering_cubes_change_a_line(before, after, segment)
+  }
+}
+
+// After a change, each goal has been reached or is one change nearer, and there's no new one. So
+// the second pruning loses none either.
+proof fn after_a_change(
+  before: Search,
+  now: Search,
+  first: Cube,
+  wrong: [Segment],
+  changes_left: Int,
+) {
+  require has_same_task(now, before),
+    identical(now.settled, before.settled),
+    before.settled.has(first)
+  require shape.differ_only_at(before.candidate, now.candidate, first), changes_left >= 0
+  require lists_what_is_wrong(wrong, now.candidate, now.target)
+
+  claim if fits(now.candidate, now.target) {
+    can_reach_by(before, first, now.candidate, changes_left + 1)
+  } by {
+    shape.one_change_is_one_step(before.candidate, now.candidate, first, now.candidate)
+    shape.count_changes(now.candidate, now.candidate, [])
+  }
+
+  claim every goal: Solid {
+    if can_reach(now, goal, changes_left) { can_reach_by(before, first, goal, changes_left + 1) }
+  } by {
+    shape.one_change_is_one_step(before.candidate, now.candidate, first, goal)
+  }
+
+  claim every goal: Solid {
+    if can_reach_by(before, first, goal, changes_left + 1) {
+      fits(now.candidate, now.target)
+        or (can_reach(now, goal, changes_left) and not needs_at_least(wrong, changes_left + 1))
+    }
+  } by {
+    shape.one_change_is_one_step(before.candidate, now.candidate, first, goal)
+    if changes_between(now.candidate, goal) == 0 {
+      same_cubes_look_the_same(now.candidate, goal)
+    } else if needs_at_least(wrong, changes_left + 1) {
+      wrong_lines_need_changes(now.candidate, now.target, goal, wrong, changes_left + 1)
+    }
+  }
+}
+
+// A candidate that has been put back has the same lines and the same goals.
+proof fn nothing_is_lost(now: Search, before: Search, changes: Int) {
+  require has_same_task(now, before), have_same_cubes(now.candidate, before.candidate)
+
+  claim have_same_views(now.candidate, before.candidate) by {
+    same_cubes_look_the_same(now.candidate, before.candidate)
+  }
+
+  claim every goal: Solid {
+    is_near(now, goal, changes) == is_near(before, goal, changes)
+  } by {
+    shape.same_cubes_are_equally_far(now.candidate, before.candidate, goal)
+  }
+}
+
+// Whether the places are those in the bounds where a change could mend the first wrong line.
+spec fn could_help(places: [Cube], bounds: Bounds, wrong: [Segment]) -> Bool {
+  every place: Cube {
+    places.has(place) == (bounds.holds(place) and (wrong.is_empty() or borders(place, wrong[0])))
+  }
+}
+
+// Every goal has a change at one of the places that are tried.
+proof fn some_place_leads_there(search: Search, wrong: [Segment], places: [Cube], changes: Int) {
+  require lists_what_is_wrong(wrong, search.candidate, search.target)
+  require could_help(places, search.candidate.bounds, wrong)
+
+  claim every goal: Solid {
+    if is_near(search, goal, changes) {
+      any place in places { is_changed(search, goal, place) }
+    }
+  } by {
+    if wrong.is_empty() {
+      prove places.has(differences(search.candidate, goal)[0])
+    } else {
+      edges.only_bordering_cubes_change_a_line(search.candidate, goal, wrong[0])
+    }
+  }
+}
+
+// At first, every second solid is a goal. It never takes more changes than there are places.
+proof fn every_second_solid_is_a_goal(solid: Solid, search: Search, places: [Cube]) {
+  require identical(search.candidate, solid), lists_what_is_wrong([], solid, search.target)
+  require could_help(places, solid.bounds, [])
+
+  claim every other: Solid {
+    if is_second_solid(solid, other) {
+      changes_between(solid, other) <= places.size
+        and is_near(search, other, changes_between(solid, other))
+    }
+  } by {
+    edges.views_fix_the_bounds(solid, other)
+    shape.count_changes(solid, other, places)
+  }
+}
+
+// Whether `places_beside` comes to a cube before it gets this far down the column on this side.
+spec fn comes_before(
+  cube: Cube,
+  bounds: Bounds,
+  segment: Segment,
+  side: Int,
+  distance: Int,
+) -> Bool {
+  its_side = side_of(cube, segment.view, segment.direction, 1).0 - segment.level
+  its_distance = match segment.view {
+    :front => cube.y
+    :top => bounds.height - 1 - cube.z
+    :side => bounds.width - 1 - cube.x
+  }
+
+  its_side < side or (its_side == side and its_distance < distance)
+}
