@@ -152,6 +152,16 @@ test "says how far it looked when there's no second solid" with scenarios {
   })
 }
 
+test "a puzzle's warning and the usual search both go as far as three changes" with scenarios {
+  with_tool(() => {
+    write_file("three", ".###\n#.##\n###.\n\n###.\n...#\n..##\n")
+    write_file("four", "..#\n##.\n\n###\n#.#\n\n...\n.##\n\n..#\n###\n")
+    command = each("puzzle", "ambiguity")
+    expect run_command("{command} three").exit_code == 1
+    expect run_command("{command} four").exit_code == 0
+  })
+}
+
 const step_worksheet = """
   Draw the views
 

@@ -1,0 +1,129 @@
+// These tests read a printed sheet back, as a student would, to cover the way from the proved
+// drawings and marks to the page.
+import random
+import ./drawing { Direction, Drawing, Segment, Style }
+import ./line_file
+import ./plain_text
+import ./samples { random_solid }
+
+fn printed(page: Sheet) -> Text { plain_text.render(page, :third_angle) }
+
+// Returns what's printed on each unit of the views' grids, unless that's blank.
+fn read_views(text: Str) -> Map<Segment, Text> {
+  rows = text.lines()
+  var symbols = Map<Segment, Text>()
+  for (view, title) in [(View.front, "  Front"), (:top, "  Top"), (:side, "  Right side")] {
+    heading = rows.find_where(row => row.contains(title)) else panic("each view has a title")
+    left = rows[heading].cut_text(title).0.size + 2
+    height = rows[heading + 1][left - 2..left - 1].to_int() else panic("the top line has a number")
+    numbers = rows[heading + 2 * height + 2][left..].cut_text("    ").0
+    for y in 0..=height {
+      row = heading + 1 + 2 * (height - y)
+      for x in 0..numbers.words().count() {
+        if x + 1 < numbers.words().count() {
+          symbols[Segment { view, direction: :horizontal, level: y, start: x }] =
+            rows[row].pad_end(99)[left + 4 * x + 1..][..3]
+        }
+
+        if y > 0 {
+          symbols[Segment { view, direction: :vertical, level: x, start: y - 1 }] =
+            rows[row + 1].pad_end(99)[left + 4 * x..][..1]
+        }
+      }
+    }
+  }
+
+  symbols.filter((_, symbol) => not symbol.is_blank())
+}
+
+// `letter` takes the place of the middle character.
+fn symbol_for(direction: Direction, style: Style?, letter: Str?) -> Text {
+  if direction == :vertical {
+    return letter else (if style == :visible { "|" } else { ":" })
+  }
+
+  end = if style == :visible { "-" } else { " " }
+  "{end}{letter else "-"}{end}"
+}
+
+fn symbols_for(views: Drawing) -> Map<Segment, Text> {
+  Map.of_pairs(views.styles.map((unit, style) => (unit, symbol_for(unit.direction, style, none))))
+}
+
+test "every sheet's views read back as the solid's" (seed: u32, given: View) {
+  solid = random_solid(seed)
+  expected = symbols_for(project(solid))
+  expect read_views(printed(answer_key(solid))) == expected
+  expect read_views(printed(puzzle(solid))) == expected
+  expect read_views(printed(worksheet(solid, [given])))
+    == expected.filter((unit, _) => unit.view == given)
+}
+
+// Returns the correct views with some units left out, restyled or added, anywhere on the grid.
+fn spoiled(solid: Solid, seed: u32) -> Drawing {
+  var rng = random.new(seed), attempt = Drawing.new()
+  size = sheet.grid_size(solid.bounds)
+  slip_rate = [0.0, 0.01, 0.1, 0.9][rng.below(4)]
+  for view in View.all {
+    for direction in Direction.all {
+      for at in 0..size * (size + 1) {
+        unit = Segment { view, direction, level: at / size, start: at % size }
+        drawn = if rng.chance(slip_rate) {
+          Style.all.get(rng.below(3))
+        } else {
+          projection.line_at(solid, unit)
+        }
+
+        if drawn is some(style) { attempt.add(unit, style) }
+      }
+    }
+  }
+
+  attempt
+}
+
+table correction_for(correct: Style?, drawn: Style?) -> (Str, Str) {
+  none           | _    => ("X", "there's no edge here")
+  some(:visible) | none => ("M", "a visible line is missing")
+  some(:hidden)  | none => ("M", "a hidden line is missing")
+  some(:visible) | _    => ("S", "this should be solid, as the edge is visible")
+  some(:hidden)  | _    => ("S", "this should be dashed, as the edge is hidden")
+}
+
+// Returns the letter and the wording for each unit that the list of corrections covers.
+fn read_corrections(text: Str) -> Map<Segment, Text> {
+  var corrections = Map<Segment, Text>()
+  for row in text.lines() {
+    (place, wording) = row.cut_text(": ")
+    [letter, view, from, "to", to] = place.words().list() else continue
+    for unit, _ in line_file.parse("{view} visible {from} {to}", 9).styles {
+      expect corrections.put(unit, "{letter} {wording else ""}") is none
+    }
+  }
+
+  corrections
+}
+
+test "the corrections give the score, and list and mark just the wrong units" (
+  seed: u32,
+  slips: u32,
+) {
+  solid = random_solid(seed)
+  (correct, attempt) = (project(solid), spoiled(solid, slips))
+  text = printed(corrections(solid, marking.mark(correct, attempt, [])))
+
+  units = Set.of(correct.styles.keys() + attempt.styles.keys())
+  var listed = Map<Segment, Text>(), marked = symbols_for(correct)
+  for unit in units {
+    if correct.style_at(unit) == attempt.style_at(unit) { continue }
+    (letter, wording) = correction_for(correct.style_at(unit), attempt.style_at(unit))
+    listed[unit] = "{letter} {wording}"
+    marked[unit] = symbol_for(unit.direction, correct.style_at(unit), letter)
+  }
+
+  verdict = if attempt.styles == correct.styles { "Correct" } else { "Not yet correct" }
+  expect text.lines()[2]
+    == "{verdict}: {units.size - listed.size} of {units.size} units of line are right."
+  expect read_corrections(text) == listed
+  if not listed.is_empty() { expect read_views(text) == marked }
+}
