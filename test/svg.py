@@ -1,11 +1,13 @@
 #!/usr/bin/env python3
 """Reads each kind of SVG page from the built program, $PROGRAM, with a real XML parser."""
+import math
 import os
 import re
 import subprocess
 from xml.etree import ElementTree
 
 UNIT = 30
+SYMBOLS = {"#7f9bb8": "#", "#ffffff": ".", "#6cc58a": "+", "#fbe0dd": "-"}
 
 
 def run(*arguments):
@@ -33,22 +35,50 @@ def page(*arguments):
 
 
 def read_views(found):
-    """Returns the lines as `lines` lists them, and the place of each view's origin."""
+    """Returns the lines as `lines` lists them, and the place of each view's origin.
+
+    A highlighted mistake has its letter in place of a style.
+    """
     lines, origins, view = [], {}, None
-    for element, tag, points in found:
+    for at, (element, tag, points) in enumerate(found):
         if tag == "text":
             view = {"Front": "front", "Top": "top", "Right side": "side"}.get(element.text, view)
         elif tag == "line" and view:
             left, bottom = origins.setdefault(view, points[0])  # The grid is drawn first.
             style = "hidden" if element.get("stroke-dasharray") else "visible"
-            if style == "hidden" or element.get("stroke-width") == "3":
+            if element.get("stroke-width") == "9":
+                label, _, [place] = found[at + 1]
+                assert math.dist(place, points[0]) < UNIT
+                style = label.text
+            if element.get("stroke-width") != "1":
                 ends = " ".join(f"{(x - left) / UNIT:g},{(bottom - y) / UNIT:g}" for x, y in points)
                 lines.append(f"{view} {style} {ends}")
     return sorted(lines), origins
 
 
+def read_layers(found):
+    """Returns the titles and rows of the layers, as a text sheet has them."""
+    layers = []
+    for at, (element, tag, points) in enumerate(found):
+        if tag == "text" and re.fullmatch(r"Layer \d+", element.text):
+            layers.append((element.text, {}))
+        elif tag == "rect" and layers:
+            [(x, y)] = points
+            symbol = SYMBOLS[element.get("fill")]
+            assert symbol in "#." or found[at + 1][0].text == symbol
+            layers[-1][1].setdefault(y, {})[x] = symbol
+    return [(title, "/".join("".join(rows[y][x] for x in sorted(rows[y])) for y in sorted(rows)))
+            for title, rows in layers]
+
+
+def numbered(*layers):
+    return [(f"Layer {number}", rows) for number, rows in enumerate(layers, 1)]
+
+
+LAYERS = (".##/#.#", "###/#..", "##./...")
+
 with open("solid", "w") as file:
-    file.write(".##\n#.#\n\n###\n#..\n\n##.\n...\n")
+    file.write("//".join(LAYERS).replace("/", "\n"))
 with open("attempt", "w") as file:
     file.write(run("lines", "solid") + "top visible 0,5 5,5\n")
 expected = sorted(run("lines", "solid").splitlines())
@@ -56,7 +86,8 @@ assert any("hidden" in line for line in expected)
 
 for command in ("views solid", "puzzle solid", "ambiguity solid", "mark solid attempt"):
     lines, at = read_views(page(*command.split()))
-    assert lines == expected, command
+    highlights = ["top X 0,5 5,5"] if command.startswith("mark") else []
+    assert lines == sorted(expected + highlights), command
     assert at["top"][0] == at["front"][0] < at["side"][0]
     assert at["top"][1] < at["front"][1] == at["side"][1]
 
@@ -71,3 +102,25 @@ assert given == [line for line in expected if line.startswith("side")]
 
 labels = [element.text for element, tag, _ in page("mark", "solid", "attempt") if tag == "text"]
 assert [label for label in labels if label in ("M", "S", "X")] == ["X"]
+
+# With the styles swapped and the side left out, each kind of mistake is in several places.
+with open("attempt", "w") as file:
+    swapped = {"visible": "hidden", "hidden": "visible"}
+    for view, style, *ends in map(str.split, expected):
+        if view != "side":
+            print(view, swapped[style], *ends, file=file)
+    print("side hidden 4,1 4,3 5,3", file=file)
+listed = re.findall(r"^([MSX])  (\w+) (\S+) to (\S+):", run("mark", "solid", "attempt"), re.M)
+assert {letter for letter, *_ in listed} == set("MSX")
+highlights = [f"{view} {letter} {start} {end}" for letter, view, start, end in listed]
+assert read_views(page("mark", "solid", "attempt"))[0] == sorted(expected + highlights)
+
+assert read_layers(page("views", "solid")) == numbered(*LAYERS)
+assert read_layers(page("worksheet", "solid")) == numbered(*LAYERS)
+changed = numbered("+##/#.#", "-##/#..", "##./...")
+assert read_layers(page("ambiguity", "solid")) == numbered(*LAYERS) + changed
+
+# A puzzle doesn't give its solid away.
+puzzle = page("puzzle", "solid")
+assert read_layers(puzzle) == numbered(*[".../..."] * 3)
+assert not any(tag == "polygon" for _, tag, _ in puzzle)
