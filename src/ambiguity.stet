@@ -183,8 +183,6 @@ fn fewest_changes(wrong: [Segment]) -> Int {
       }
     }
 
-    invariant any kind in 0..6 { most <= counts[kind] }
-
     edit count = counts[2 * Int(segment.view) + Int(segment.direction)]
     count += 1
     most = max(most, count)
@@ -202,13 +200,6 @@ fn Search.places_beside(self, segment: Segment) -> List<Cube> {
   (one, other) = projection.squares_beside(segment)
   var places = List<Cube>()
   for side, square in [one, other] {
-    invariant every cube: Cube {
-      places.has(cube)
-        == (bounds.holds(cube)
-          and borders(cube, segment)
-          and comes_before(cube, bounds, segment, side, 0))
-    }
-
     for distance in 0..projection.extent(bounds, segment.view).deep {
       invariant every cube: Cube {
         places.has(cube)

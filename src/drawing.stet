@@ -186,7 +186,6 @@ pub fn join(segments: [Segment]) -> List<Stroke> {
 
   var strokes = List<Stroke>()
   sorted = segments.sorted_by(it => (Int(it.view), Int(it.direction), it.level, it.start))
-  prove sorted.all_distinct(segment => segment)
   for at, segment in sorted {
     invariant every other: Segment { is_covered(strokes, other) == sorted[..at].has(other) }
     invariant every later in 0..strokes.size {

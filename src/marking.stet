@@ -147,7 +147,6 @@ pub fn corrections(mistakes: Map<Segment, Mistake>) -> List<(Stroke, Mistake)> {
     }
 
     invariant every line in lines { Int(line.1) < at }
-    invariant are_listed_apart(lines)
 
     segments = mistakes.keys().filter(segment => mistakes.get(segment) == kind)
     lines.append(drawing.join(segments).map(stroke => (stroke, kind)))

@@ -53,6 +53,8 @@ pub fn line_at(solid: Solid, segment: Segment) -> Style? {
 
     in_one = solid.has(cube_behind(solid.bounds, segment.view, one, distance))
     in_other = solid.has(cube_behind(solid.bounds, segment.view, other, distance))
+
+    // The code reads a column as the definitions do.
     prove in_one == is_filled(solid, segment, 0, distance)
 
     // The second column is read in the same way as the first.

@@ -123,7 +123,6 @@ proof fn untouched_lines_need_other_changes(
   }
 
   enough_places(wrong, others, changes)
-  shape.count_changes(search.candidate, goal, others + [first])
 }
 
 proof fn wrong_lines_need_changes(
@@ -205,13 +204,10 @@ proof fn after_a_change(
     can_reach_by(before, first, now.candidate, changes_left + 1)
   } by {
     shape.one_change_is_one_step(before.candidate, now.candidate, first, now.candidate)
-    shape.count_changes(now.candidate, now.candidate, [])
   }
 
   claim every goal: Solid {
     if can_reach(now, goal, changes_left) { can_reach_by(before, first, goal, changes_left + 1) }
-  } by {
-    shape.one_change_is_one_step(before.candidate, now.candidate, first, goal)
   }
 
   claim every goal: Solid {
@@ -220,6 +216,7 @@ proof fn after_a_change(
         or (can_reach(now, goal, changes_left) and not needs_at_least(wrong, changes_left + 1))
     }
   } by {
+    // The goal has this change too, so it's now one step nearer.
     shape.one_change_is_one_step(before.candidate, now.candidate, first, goal)
     if changes_between(now.candidate, goal) == 0 {
       same_cubes_look_the_same(now.candidate, goal)

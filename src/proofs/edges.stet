@@ -33,8 +33,6 @@ proof fn edges_carry_over(one: Solid, other: Solid, segment: Segment) {
     prove every nearer in 0..distance + shift {
       is_filled(other, segment, 0, nearer) == is_filled(one, segment, 0, nearer - shift)
         and is_filled(other, segment, 1, nearer) == is_filled(one, segment, 1, nearer - shift)
-    } by {
-      same_columns(one, other, segment, nearer - shift, shift)
     }
   }
 }
