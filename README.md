@@ -39,13 +39,22 @@ An **attempt** has a line for each stroke of the pencil: `front`, `top` or `side
 In both, `//` starts a comment.
 
 ## How far you can trust it
-**Proved,** for every solid and every drawing:
-- The derived views have a line exactly where the solid has an edge, so there's none between cubes that form one flat face. The line is solid if any edge there is visible, and otherwise dashed. src/edges.stet defines those words.
-- A student's drawing depends only on what its lines cover, so a line counts the same whole or in parts, and in any order. A visible line overrides a hidden one there too.
-- In the views that are marked, a unit of line is a mistake exactly if it differs from the correct drawing.
+**Proved,** for every solid and every drawing. src/edges.stet and src/shape.stet define the words.
+- **The solid.** The cubes that were read keep their shape, and are moved to touch all six sides of their bounds. A solid that's accepted is in one piece.
+- **The views** have a line exactly where the solid has an edge, so there's none between cubes that form one flat face. The line is solid if any edge there is visible, and otherwise dashed.
+- **Whole lines.** The lines that a view's units are joined into cover exactly those units, in their styles. No two of one style overlap or meet end to end. The text for `lines` has one row for each line, and nothing else.
+- **A student's drawing** depends only on what its lines cover, so a line counts the same whole or in parts, and in any order. A visible line overrides a hidden one there too.
+- **Marking.** In the views that are marked, a unit of line is a mistake exactly if it differs from the correct drawing, and the corrections cover each such unit once and no other. The score is the units that are right, out of the correct drawing's and the extra ones. It's full exactly when there's no mistake.
+- **A second solid** has the same three views, is in one piece, and differs by at least one cube and no more than you allowed. That's also checked on every call.
+- **The search misses nothing.** If any such solid exists, within the first one's bounds or not, then one is found, and none is nearer.
 
-**Checked on every call:** a second solid has the same three views, is in one piece, and differs by at least one cube and no more than you allowed. The program stops rather than show one that doesn't. The counting of pieces and of changes is only tested.
+The proofs are about calls that finish, and say nothing of how long they take. They start once a file's text has been turned into cubes or lines, and stop before anything is worded or drawn.
 
 **Only tested:**
-- That the search misses nothing, and finds the nearest second solid. It's compared with brute force, which includes every ambiguous solid that fits in 3 by 2 by 3 cubes.
-- Reading the files, the score, the kind that's named for each mistake, and turning the lines into text and SVG.
+- Turning the files' text into cubes and lines, and that a good file is accepted.
+- That each command passes on the right solid, views and limit, and its exit code.
+- The kind that's named for each mistake, and the wording of a row of `lines`.
+- The sheets, as text and as SVG. Tests read the views, the layers, the score and the corrections back from what's printed.
+- The picture of the solid, which is compared with what rays to the eye would show.
+
+The definitions that the proofs use could be wrong too, so the views are also compared with a model in space, and the search with brute force. That includes every ambiguous solid that fits in 3 by 2 by 3 cubes, and about 100 solids of 4 or 5 cubes each way, some of them up to five changes from a second solid.
