@@ -255,3 +255,14 @@ test "a reader that goes away ends the tool with 141" with scenarios {
     expect process.wait_for_exit(1m) == 141
   })
 }
+
+test "a comment doesn't swallow the lines after a lone carriage return" with scenarios {
+  with_tool(() => {
+    write_file("attempt", "// Ann\n{step_lines}".replace("\n", "\r"))
+    write_file("solid", "## // bottom\r\r#.\r")
+    expect run_command("mark step attempt")
+      == refused("attempt:1: expected this line to end with LF or CR LF")
+    expect run_command("lines solid")
+      == refused("solid:1: expected this line to end with LF or CR LF")
+  })
+}
