@@ -6,11 +6,18 @@ pub data Line { number: Int, content: Str }
 
 pub fn Line.invalid(self, reason: Str) -> Invalid { Invalid { line_number: @number, reason } }
 
+// An editor may show these as the end of a line, so a comment mustn't carry on past one.
+const other_line_endings: List<Text> = ["\r", "\u{b}", "\u{c}", "\u{85}", "\u{2028}", "\u{2029}"]
+
 // Returns the lines without their comments or outer spaces. A line that's only a comment is left
 // out, so that it isn't taken for a blank one.
 pub fn lines(text: Str) -> List<Line> {
   var kept = List<Line>()
   for index, line in text.trim_prefix("\u{feff}").lines() {
+    if other_line_endings.any(ending => line.trim_end().contains(ending)) {
+      fail Invalid { line_number: index + 1, reason: "expected this line to end with LF or CR LF" }
+    }
+
     (content, comment) = line.cut_text("//")
     if comment is none or not content.is_blank() {
       kept.push(Line { number: index + 1, content: content.trim() })
