@@ -49,3 +49,8 @@ test "any text is refused, or is a solid that reads back the same" (pieces: List
   solid = parse(pieces.map(piece => piece.text).join("")) catch _ { return }
   expect parse(format(solid)) == solid
 }
+
+test "a row that's moved over by a space isn't moved back" {
+  expect refusal(" ##\n##")
+    == "2: this row isn't indented like the first in its layer. Use . for a gap"
+}
