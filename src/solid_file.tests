@@ -54,3 +54,10 @@ test "a row that's moved over by a space isn't moved back" {
   expect refusal(" ##\n##")
     == "2: this row isn't indented like the first in its layer. Use . for a gap"
 }
+
+test "a layer is accepted exactly if its rows start in line, whatever follows them" {
+  margins = List.filled_by(3, _ => each("", " ", "  ", "\t"))
+  (below, after) = (each("", "##\n##\n##\n\n"), each("", " ", " // note"))
+  text = below + margins.map(margin => "{margin}##{after}\n").join("")
+  expect (refusal(text) == "accepted") == (margins[0] == margins[1] == margins[2])
+}
