@@ -16,6 +16,7 @@
 
 ## Other rules
 - Empty rows, columns and layers around a solid are dropped, so its lowest cubes are always in layer 1.
+- A layer of a solid file may be indented, which doesn't move its cubes. It's refused if its rows aren't indented alike.
 - Where two cubes meet only along an edge, that edge is drawn.
 - A student's grid is square, and two units larger than the solid's longest side, so that it doesn't show a view's proportions.
 - An attempt is refused, and not marked, if a line is slanted, has no length, or has an end that isn't a point of that grid. Its words can be in capitals.

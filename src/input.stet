@@ -2,7 +2,7 @@
 
 pub data Invalid { line_number: Int?, reason: Text }
 
-pub data Line { number: Int, content: Str }
+pub data Line { number: Int, indent: Str, content: Str }
 
 pub fn Line.invalid(self, reason: Str) -> Invalid { Invalid { line_number: @number, reason } }
 
@@ -20,7 +20,8 @@ pub fn lines(text: Str) -> List<Line> {
 
     (content, comment) = line.cut_text("//")
     if comment is none or not content.is_blank() {
-      kept.push(Line { number: index + 1, content: content.trim() })
+      indent = content.trim_suffix(content.trim_start())
+      kept.push(Line { number: index + 1, indent, content: content.trim() })
     }
   }
 

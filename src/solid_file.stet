@@ -51,12 +51,17 @@ fn split_layers(text: Str) -> List<Layer> {
   layers
 }
 
-// Padding a short row or layer would mean guessing where its cubes were meant to be.
+// Padding a short row or layer, or moving a row into line, would mean guessing where its cubes were
+// meant to be.
 fn check_shape(layer: Layer, first: Layer) {
   width = first[0].content.size
   for row in layer {
     if not row.content.bytes.all(symbol => symbol is '#' | '.') {
       fail row.invalid("expected only # for a cube and . for a gap")
+    }
+
+    if row.indent != layer[0].indent {
+      fail row.invalid("this row isn't indented like the first in its layer. Use . for a gap")
     }
 
     if row.content.size != width {
