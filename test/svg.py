@@ -7,6 +7,7 @@ import subprocess
 from xml.etree import ElementTree
 
 UNIT = 30
+LETTER_WIDTH, LETTER_HEIGHT = 10, 9  # An M of 11 pixels, rounded up.
 SYMBOLS = {"#7f9bb8": "#", "#ffffff": ".", "#6cc58a": "+", "#fbe0dd": "-"}
 
 
@@ -124,3 +125,10 @@ assert read_layers(page("ambiguity", "solid")) == numbered(*LAYERS) + changed
 puzzle = page("puzzle", "solid")
 assert read_layers(puzzle) == numbered(*[".../..."] * 3)
 assert not any(tag == "polygon" for _, tag, _ in puzzle)
+
+# Two mistakes that start at one corner each have a letter that can be read.
+with open("attempt", "w") as file:
+    file.write(run("lines", "solid") + "top visible 5,4 4,4 4,5\n")
+(x1, y1), (x2, y2) = [points[0] for element, _, points in page("mark", "solid", "attempt")
+                      if element.text == "X"]
+assert abs(x1 - x2) >= LETTER_WIDTH or abs(y1 - y2) >= LETTER_HEIGHT, "the letters overlap"
