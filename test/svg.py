@@ -1,7 +1,9 @@
 #!/usr/bin/env python3
 """Reads each kind of SVG page from the built program, $PROGRAM, with a real XML parser."""
+import itertools
 import math
 import os
+import random
 import re
 import subprocess
 from xml.etree import ElementTree
@@ -72,6 +74,17 @@ def read_layers(found):
             for title, rows in layers]
 
 
+def offset(point, ends):
+    """Returns how far a point is from a horizontal or vertical line, across and up."""
+    return [max(min(span) - at, at - max(span), 0) for at, span in zip(point, zip(*ends))]
+
+
+def is_clear(middle, ends, width, height):
+    """Whether the letter around `middle` misses a box of this size that's dragged between the ends."""
+    across, up = offset(middle, ends)
+    return 2 * across >= LETTER_WIDTH + width or 2 * up >= LETTER_HEIGHT + height
+
+
 def numbered(*layers):
     return [(f"Layer {number}", rows) for number, rows in enumerate(layers, 1)]
 
@@ -132,3 +145,22 @@ with open("attempt", "w") as file:
 (x1, y1), (x2, y2) = [points[0] for element, _, points in page("mark", "solid", "attempt")
                       if element.text == "X"]
 assert abs(x1 - x2) >= LETTER_WIDTH or abs(y1 - y2) >= LETTER_HEIGHT, "the letters overlap"
+
+# With each unit of the grid drawn or left out at random, mistakes meet in every way.
+# Each letter has to be clear of the others and of every highlight, and nearest to its own.
+rng = random.Random(1)
+for _ in range(20):
+    with open("attempt", "w") as file:
+        for view, level, at in itertools.product(("front", "top", "side"), range(6), range(5)):
+            for ends in (f"{at},{level} {at + 1},{level}", f"{level},{at} {level},{at + 1}"):
+                if style := rng.choice(("visible", "hidden", None)):
+                    print(view, style, ends, file=file)
+    found = page("mark", "solid", "attempt")
+    marks = [(ends, (x, y - LETTER_HEIGHT / 2))
+             for (element, _, ends), (_, _, label) in itertools.pairwise(found)
+             if element.get("stroke-width") == "9" for x, y in label]
+    assert marks
+    for (ends, middle), (other_ends, other_middle) in itertools.permutations(marks, 2):
+        assert is_clear(middle, [other_middle], LETTER_WIDTH, LETTER_HEIGHT), "two letters overlap"
+        assert is_clear(middle, ends, 9, 9) and is_clear(middle, other_ends, 9, 9), "a letter is on a line"
+        assert math.hypot(*offset(middle, ends)) < math.hypot(*offset(middle, other_ends))
