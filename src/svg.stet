@@ -130,10 +130,11 @@ fn view_graphic(figure: ViewsFigure, view: View) -> Graphic {
     (from, to) = (grid.pixel(stroke.ends().0), grid.pixel(stroke.ends().1))
     piece.shapes.push(graphic.line(from, to, highlight(mistake), 9))
 
-    // The letter tells mistakes apart on a copy that has no color.
+    // The letter tells mistakes apart on a copy that has no color. It's just past the middle of the
+    // first unit, so that two lines from one corner both have room for theirs.
     piece.shapes.push(graphic.label(mistake.letter, match stroke.direction {
-      :horizontal => Pixel { x: from.x + unit / 2, y: from.y - 6 }
-      :vertical => Pixel { x: from.x + 11, y: from.y - unit / 2 + 4 }
+      :horizontal => Pixel { x: from.x + unit / 2 + 3, y: from.y - 5 }
+      :vertical => Pixel { x: from.x + 10, y: from.y - unit / 2 + 1 }
     }))
   }
 
