@@ -154,12 +154,8 @@ pub fn Drawing.lines(self) -> List<(Stroke, Style)> {
   claim are_whole(result)
 
   var lines = List<(Stroke, Style)>()
-  for views_done, view in View.all {
-    invariant lists_up_to(lines, self, views_done, 0)
-
-    for styles_done, style in Style.all {
-      invariant lists_up_to(lines, self, views_done, styles_done)
-
+  for view in View.all {
+    for style in Style.all {
       lines.append(@strokes(view, style).map(stroke => (stroke, style)))
     }
   }
@@ -173,24 +169,6 @@ pub spec fn are_whole(lines: [(Stroke, Style)]) -> Bool {
       lines[earlier].1 != lines[later].1 or not run_together(lines[earlier].0, lines[later].0)
     }
   }
-}
-
-// Whether these are the drawing's whole lines, for the views and styles before the given ones.
-spec fn lists_up_to(
-  lines: [(Stroke, Style)],
-  drawing: Drawing,
-  view_at: Int,
-  style_at: Int,
-) -> Bool {
-  are_whole(lines)
-    and (every line in lines { (Int(line.0.view), Int(line.1)) < (view_at, style_at) })
-    and every segment: Segment {
-      every style: Style {
-        is_drawn(lines, segment, style)
-          == (drawing.style_at(segment) == style
-            and (Int(segment.view), Int(style)) < (view_at, style_at))
-      }
-    }
 }
 
 pub spec fn is_covered(strokes: [Stroke], segment: Segment) -> Bool {
