@@ -266,3 +266,23 @@ test "a comment doesn't swallow the lines after a lone carriage return" with sce
       == refused("solid:1: expected this line to end with LF or CR LF")
   })
 }
+
+const bracket: [u8] = embed "../examples/bracket.solid"
+const bracket_attempt: [u8] = embed "../examples/bracket.attempt"
+
+const bracket_corrections = """
+  Not yet correct: 66 of 70 units of line are right.
+
+  M  top 2,2 to 2,3: a hidden line is missing
+  X  top 0,1 to 2,1: there's no edge here
+  S  side 2,3 to 3,3: this should be dashed, as the edge is hidden
+  """
+
+test "marks the attempt in README.md's example" with scenarios {
+  with_tool(() => {
+    write_file("solid", bracket)
+    write_file("attempt", bracket_attempt)
+    result = run_command("mark solid attempt")
+    expect result.exit_code == 1 and result.stdout.contains(bracket_corrections)
+  })
+}

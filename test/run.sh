@@ -38,3 +38,11 @@ for command in views worksheet puzzle; do
   expect_exit 0 "$command" block --svg
   [ "$(tail -n 1 out)" = '</svg>' ]
 done
+
+# A full disk is reported as lost output, and not as the mistake in the attempt.
+if [ -c /dev/full ]; then
+  code=0
+  "$PROGRAM" mark block attempt > /dev/full 2> error || code=$?
+  [ "$code" = 3 ]
+  grep -q 'the output is incomplete' error
+fi
