@@ -3,8 +3,12 @@
 ## Open questions
 - **What counts as a solid?** SPEC.md doesn't say. Here it's one piece, whose cubes are joined face to face. It may have overhangs and sealed hollows. Loose cubes are refused as input, and are never offered as a second solid.
 - **Which side, and which layout?** The side view is from the right. The layout is third-angle unless first-angle is asked for.
-- **How many cubes are "a few"?** Three, unless the teacher asks for another number.
+- **How many cubes are "a few"?** Three, unless the teacher asks `ambiguity` for another number. `puzzle` always uses three, so it gives no warning of a second answer that's four changes away. It could take `--changes` too.
+- **Should a long search give up?** It runs until it's done, which for a large `--changes` may be never. It could stop after a set time, and say how far it got.
 - **Does a correct view count if it's drawn in the wrong place?** No. Each view has its left and bottom edges on the grid's 0 lines, and the worksheet says so.
+- **May a line be cut between two grid points?** No. `0,0 0.5,0 1,0` is refused, though SPEC.md says that parts count as the whole. Accepting it would need a rule for scoring a unit that's only partly drawn.
+- **Should a solid file be stricter?** Indenting a whole layer doesn't move its cubes, and a comment on its own line doesn't start a new layer. A teacher who expects otherwise gets a different solid, with no message. Both could be refused.
+- **Does a sheet have to fit a page?** Not here. A text worksheet is over 80 columns wide once a side is 7 cubes long. An SVG sheet is one page that's scaled to fit, so a long list of corrections prints small. Both could be split into pages.
 
 ## Rules that must always hold
 1. Every edge of the solid is in each view that sees it from the side, and no line is drawn between cubes that form one flat face.
@@ -16,7 +20,7 @@
 
 ## Other rules
 - Empty rows, columns and layers around a solid are dropped, so its lowest cubes are always in layer 1.
-- A layer of a solid file may be indented, which doesn't move its cubes. It's refused if its rows aren't indented alike.
+- A solid is refused if the rows of one layer aren't indented alike.
 - Where two cubes meet only along an edge, that edge is drawn.
 - A student's grid is square, and two units larger than the solid's longest side, so that it doesn't show a view's proportions.
 - An attempt is refused, and not marked, if a line is slanted, has no length, or has an end that isn't a point of that grid. Its words can be in capitals.

@@ -20,9 +20,9 @@ Build it with `stet build -o tmp/threeview`, and then try:
 
 Sheets are text, or with `--svg` a page to print, which adds a picture of the solid. `--first-angle` changes the layout from third angle.
 
-The exit code is 1 if an attempt has a mistake or a second solid is found, 2 for bad input, 3 if the output couldn't be written, and otherwise 0.
+The exit code is 1 if an attempt has a mistake or a second solid is found, 2 for bad input, 3 if the output couldn't be written, 141 if its reader closed the pipe, and otherwise 0.
 
-Three changes take about a second on a solid of 30 cubes each way. Each further change multiplies the time, so that 12 can take ten seconds on a solid of 5 cubes each way, and many more may never finish.
+Three changes take a second or two on a solid of 30 cubes each way. Each further change multiplies the time, so that 12 can take ten seconds on a solid of 5 cubes each way, and many more may never finish.
 
 ## The files
 A **solid** is its layers from the bottom up, with a blank line between them. Each is seen from above, so its last row is the front. `#` is a cube and `.` is a gap. The layers are all the same size, and the cubes are joined face to face in one piece. This is a step:
