@@ -286,3 +286,22 @@ test "marks the attempt in README.md's example" with scenarios {
     expect result.exit_code == 1 and result.stdout.contains(bracket_corrections)
   })
 }
+
+// Runs one of the commands that read a solid on this text. A test that calls it tries them all.
+fn run_each_reader(text: Str) -> CommandResult {
+  write_file("solid", text)
+  write_file("attempt", step_lines)
+  command = each("views", "lines", "worksheet", "puzzle", "mark", "ambiguity")
+  run_command(if command == "mark" { "mark solid attempt" } else { "{command} solid" })
+}
+
+test "layers that have only a label between them aren't read as one" with scenarios {
+  with_tool(() => {
+    (text, line) = each(
+      ("// bottom\n##\n// top\n#.\n", 3),
+      ("##\r\n##\r\n\r\n##\r\n  // next\r\n// layer\r\n#.\r\n", 5),
+    )
+    expect run_each_reader(text)
+      == refused("solid:{line}: this comment is between two rows. A blank line separates layers")
+  })
+}
