@@ -61,3 +61,34 @@ test "a layer is accepted exactly if its rows start in line, whatever follows th
   text = below + margins.map(margin => "{margin}##{after}\n").join("")
   expect (refusal(text) == "accepted") == (margins[0] == margins[1] == margins[2])
 }
+
+const comment_line = " // note"
+
+// Returns the lines of a file of up to six. A test that calls it tries every such file.
+fn each_short_file() -> List<Str> {
+  List.filled_by(each(1..=6), _ => each("#", "# // note", " ", comment_line))
+}
+
+fn solid_in(lines: [Str]) -> Solid? {
+  parse(lines.join("\n")) catch _ { return none }
+}
+
+test "a solid is the same whether or not its writer took a comment's line to separate layers" {
+  lines = each_short_file()
+  if_nothing = solid_in(lines.filter(line => line != comment_line))
+  if_blank = solid_in(lines.map(line => if line == comment_line { "" } else { line }))
+  expect solid_in(lines) == if if_nothing == if_blank { if_blank } else { none }
+}
+
+test "the comment that's named is the first between two rows" {
+  lines = each_short_file()
+  for at in 0..lines.size {
+    above = lines[..at].last_where(line => line != comment_line) else ""
+    below = lines[at..].first_where(line => line != comment_line) else ""
+    if lines[at] == comment_line and above.starts_with("#") and below.starts_with("#") {
+      expect refusal(lines.join("\n"))
+        == "{at + 1}: this comment is between two rows. A blank line separates layers"
+      return
+    }
+  }
+}
