@@ -7,7 +7,7 @@
 - **Should a long search give up?** It runs until it's done, which for a large `--changes` may be never. It could stop after a set time, and say how far it got.
 - **Does a correct view count if it's drawn in the wrong place?** No. Each view has its left and bottom edges on the grid's 0 lines, and the worksheet says so.
 - **May a line be cut between two grid points?** No. `0,0 0.5,0 1,0` is refused, though SPEC.md says that parts count as the whole. Accepting it would need a rule for scoring a unit that's only partly drawn.
-- **Should a solid file be stricter?** Indenting a whole layer doesn't move its cubes, and a comment on its own line doesn't start a new layer. A teacher who expects otherwise gets a different solid, with no message. Both could be refused.
+- **Should a solid file be stricter?** Indenting a whole layer doesn't move its cubes. A teacher who expects otherwise gets a different solid, with no message. It could be refused.
 - **Does a sheet have to fit a page?** Not here. A text worksheet is over 80 columns wide once a side is 7 cubes long. An SVG sheet is one page that's scaled to fit, so a long list of corrections prints small. Both could be split into pages.
 
 ## Rules that must always hold

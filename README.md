@@ -36,7 +36,7 @@ An **attempt** has a line for each stroke of the pencil: `front`, `top` or `side
     front visible 0,0 2,0 2,1 1,1
     front visible 1,1 1,2 0,2 0,0
 
-Both are UTF-8 text whose lines end with LF or CR LF, and in both, `//` starts a comment.
+Both are UTF-8 text whose lines end with LF or CR LF, and in both, `//` starts a comment. A solid is refused if a line that's only a comment stands between two rows with no blank line between them, since only a blank line separates layers. An attempt may have comments anywhere.
 
 ## How far you can trust it
 **Proved,** for every solid and every drawing. src/edges.stet and src/shape.stet define the words.

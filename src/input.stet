@@ -2,15 +2,14 @@
 
 pub data Invalid { line_number: Int?, reason: Text }
 
-pub data Line { number: Int, indent: Str, content: Str }
+pub data Line { number: Int, indent: Str, content: Str, has_comment: Bool }
 
 pub fn Line.invalid(self, reason: Str) -> Invalid { Invalid { line_number: @number, reason } }
 
 // An editor may show these as the end of a line, so a comment mustn't carry on past one.
 const other_line_endings: List<Text> = ["\r", "\u{b}", "\u{c}", "\u{85}", "\u{2028}", "\u{2029}"]
 
-// Returns the lines without their comments or outer spaces. A line that's only a comment is left
-// out, so that it isn't taken for a blank one.
+// Returns the lines without their comments or outer spaces.
 pub fn lines(text: Str) -> List<Line> {
   var kept = List<Line>()
   for index, line in text.trim_prefix("\u{feff}").lines() {
@@ -19,14 +18,16 @@ pub fn lines(text: Str) -> List<Line> {
     }
 
     (content, comment) = line.cut_text("//")
-    if comment is none or not content.is_blank() {
-      indent = content.trim_suffix(content.trim_start())
-      kept.push(Line { number: index + 1, indent, content: content.trim() })
-    }
+    kept.push(Line {
+      number: index + 1,
+      indent: content.trim_suffix(content.trim_start()),
+      content: content.trim(),
+      has_comment: comment is not none,
+    })
   }
 
   kept
 }
 
 expect lines("\u{feff} a // b\r\n// c\n\nd").map(line => "{line.number}:{line.content}")
-  == ["1:a", "3:", "4:d"]
+  == ["1:a", "2:", "3:", "4:d"]

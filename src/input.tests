@@ -27,10 +27,13 @@ fn units_in(text: Str) -> Int? {
 
 test "however its lines end, a file is read in full or is refused" {
   (first, second) = (each(Ending.all), each(Ending.all))
-  comment = each("", " // note", "\n// note")
+  comment = each("", " // note", "\n// note", "\n\n// note")
   (one, two) = (comment + first.text, comment + second.text)
   cubes = cubes_in("#{one}#{two}#")
   units = units_in("top hidden 0,0 1,0{one}top hidden 1,0 2,0{two}top hidden 2,0 3,0")
   expected: Int? = if first is :lf | :cr_lf and second is :lf | :cr_lf { 3 } else { none }
-  expect (cubes, units) == (expected, expected)
+  expect units == expected
+
+  // Only an attempt may have a comment's line directly between two others.
+  expect cubes == if comment == "\n// note" { none } else { expected }
 }

@@ -305,3 +305,18 @@ test "layers that have only a label between them aren't read as one" with scenar
       == refused("solid:{line}: this comment is between two rows. A blank line separates layers")
   })
 }
+
+test "a solid may have comments around its layers, and an attempt anywhere" with scenarios {
+  with_tool(() => {
+    write_file(
+      "solid",
+      "// a step\n  ## // bottom\n// that was the bottom\n \n    // now the top\n  #.\n// end\n",
+    )
+    expect run_command("lines solid") == CommandResult { stdout: step_lines }
+
+    var attempt = "// Ann\n"
+    for at, line in step_lines.lines() { attempt.add("  ".repeat(at % 2) + "{line}\n// next\n") }
+    write_file("attempt", attempt)
+    expect run_command("mark step attempt") == full_marks(22)
+  })
+}

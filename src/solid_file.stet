@@ -5,11 +5,18 @@ import ./shape { is_one_piece, is_tight }
 import ./solid { Cube, Solid }
 
 type Layer = List<Line>
+type Kind = row | comment | blank
+
+fn kind(line: Line) -> Kind {
+  if not line.content.is_empty() { :row } else if line.has_comment { :comment } else { :blank }
+}
 
 pub fn parse(text: Str) -> Solid {
   claim if succeeds { is_tight(result) and is_one_piece(result) }
 
-  layers = split_layers(text)
+  lines = input.lines(text)
+  check_comments(lines)
+  layers = split_layers(lines)
   var cubes = List<Cube>()
   for z, layer in layers {
     check_shape(layer, layers[0])
@@ -37,12 +44,32 @@ pub fn parse(text: Str) -> Solid {
   solid
 }
 
-fn split_layers(text: Str) -> List<Layer> {
+// A comment's line between two rows may have been meant to start a new layer.
+fn check_comments(lines: [Line]) {
+  var last_row: Size? = none  // A blank line clears this.
+  for at, line in lines {
+    match kind(line) {
+      :row => {
+        if last_row is some(above) and above + 1 < at {
+          fail lines[above + 1].invalid(
+            "this comment is between two rows. A blank line separates layers"
+          )
+        }
+
+        last_row = at
+      }
+      :comment => {}
+      :blank => last_row = none
+    }
+  }
+}
+
+fn split_layers(lines: [Line]) -> List<Layer> {
   var layers = List<Layer>(), layer = List<Line>()
-  for line in input.lines(text) {
-    if not line.content.is_empty() {
+  for line in lines {
+    if kind(line) is :row {
       layer.push(line)
-    } else if not layer.is_empty() {
+    } else if kind(line) is :blank and not layer.is_empty() {
       layers.push(replace(edit layer, []))
     }
   }

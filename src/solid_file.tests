@@ -17,7 +17,7 @@ test "the first layer is the bottom, and the last row is the front" {
 }
 
 test "empty space around a solid, comments and extra blank lines change nothing" {
-  padded = "\n...\n...\n\n\n.## // back\r\n// front\n...\n\n  .#.\n  ...\n\n"
+  padded = "\n...\n...\n\n\n.## // back\r\n...\n// front\n\n  .#.\n  ...\n\n"
   expect format(parse(padded)) == "##\n\n#.\n"
 }
 
