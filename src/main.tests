@@ -320,3 +320,10 @@ test "a solid may have comments around its layers, and an attempt anywhere" with
     expect run_command("mark step attempt") == full_marks(22)
   })
 }
+
+test "an indented layer isn't moved back" with scenarios {
+  with_tool(() => {
+    expect run_each_reader("##\n\n ##\n")
+      == refused("solid:3: this row isn't indented like the file's first row. Use . for a gap")
+  })
+}
