@@ -92,3 +92,16 @@ test "the comment that's named is the first between two rows" {
     }
   }
 }
+
+test "rows are read as they stand, or the first that's out of line is named" {
+  margins = List.filled_by(4, _ => each("", " ", "\t", " \t"))
+  other = each("", " ", "\t\t")  // This is the indent of the lines that aren't rows.
+  text = "{other}// bottom\n{margins[0]}##\n{margins[1]}#.\n{other}\n"
+    + "{other}// top\n{margins[2]}.#\n{margins[3]}..\n"
+  if margins.find_where(margin => margin != margins[0]) is some(at) {
+    line = [2, 3, 6, 7][at]
+    expect refusal(text).starts_with("{line}: this row isn't indented")
+  } else {
+    expect format(parse(text)) == "##\n#.\n\n.#\n..\n"
+  }
+}
