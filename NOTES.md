@@ -7,7 +7,6 @@
 - **Should a long search give up?** It runs until it's done, which for a large `--changes` may be never. It could stop after a set time, and say how far it got.
 - **Does a correct view count if it's drawn in the wrong place?** No. Each view has its left and bottom edges on the grid's 0 lines, and the worksheet says so.
 - **May a line be cut between two grid points?** No. `0,0 0.5,0 1,0` is refused, though SPEC.md says that parts count as the whole. Accepting it would need a rule for scoring a unit that's only partly drawn.
-- **Should a solid file be stricter?** Indenting a whole layer doesn't move its cubes. A teacher who expects otherwise gets a different solid, with no message. It could be refused.
 - **Does a sheet have to fit a page?** Not here. A text worksheet is over 80 columns wide once a side is 7 cubes long. An SVG sheet is one page that's scaled to fit, so a long list of corrections prints small. Both could be split into pages.
 
 ## Rules that must always hold
@@ -17,10 +16,10 @@
 4. I get full marks exactly when my lines are the right ones, and every correction is a real mistake of mine.
 5. A second solid is really a different solid, in one piece, and has exactly the same three views.
 6. If I'm told that no second solid is within some number of changes, there is none.
+7. My solid file is refused if a comment's line stands between two rows of one layer, or if its rows aren't all indented alike. No other comment or indent changes the solid.
 
 ## Other rules
 - Empty rows, columns and layers around a solid are dropped, so its lowest cubes are always in layer 1.
-- A solid is refused if the rows of one layer aren't indented alike.
 - Where two cubes meet only along an edge, that edge is drawn.
 - A student's grid is square, and two units larger than the solid's longest side, so that it doesn't show a view's proportions.
 - An attempt is refused, and not marked, if a line is slanted, has no length, or has an end that isn't a point of that grid. Its words can be in capitals.

@@ -36,7 +36,9 @@ An **attempt** has a line for each stroke of the pencil: `front`, `top` or `side
     front visible 0,0 2,0 2,1 1,1
     front visible 1,1 1,2 0,2 0,0
 
-Both are UTF-8 text whose lines end with LF or CR LF, and in both, `//` starts a comment. A solid is refused if a line that's only a comment stands between two rows with no blank line between them, since only a blank line separates layers. An attempt may have comments anywhere.
+Both are UTF-8 text whose lines end with LF or CR LF, and in both, `//` starts a comment. An attempt may have comments anywhere, and any indents. A solid has two limits, and is refused if it breaks either:
+- A line that's only a comment can't stand between two rows that have no blank line between them. Only a blank line separates layers.
+- Every row is indented exactly like the file's first row, with the same spaces and tabs. Use `.` for a gap. The indent of a comment or a blank line doesn't matter.
 
 ## How far you can trust it
 **Proved,** for every solid and every drawing. src/edges.stet and src/shape.stet define the words.

@@ -87,8 +87,8 @@ fn check_shape(layer: Layer, first: Layer) {
       fail row.invalid("expected only # for a cube and . for a gap")
     }
 
-    if row.indent != layer[0].indent {
-      fail row.invalid("this row isn't indented like the first in its layer. Use . for a gap")
+    if row.indent != first[0].indent {
+      fail row.invalid("this row isn't indented like the file's first row. Use . for a gap")
     }
 
     if row.content.size != width {

@@ -17,7 +17,7 @@ test "the first layer is the bottom, and the last row is the front" {
 }
 
 test "empty space around a solid, comments and extra blank lines change nothing" {
-  padded = "\n...\n...\n\n\n.## // back\r\n...\n// front\n\n  .#.\n  ...\n\n"
+  padded = "\n  ...\n  ...\n\n\n  .## // back\r\n  ...\n// front\n\n  .#.\n  ...\n\n"
   expect format(parse(padded)) == "##\n\n#.\n"
 }
 
@@ -52,14 +52,15 @@ test "any text is refused, or is a solid that reads back the same" (pieces: List
 
 test "a row that's moved over by a space isn't moved back" {
   expect refusal(" ##\n##")
-    == "2: this row isn't indented like the first in its layer. Use . for a gap"
+    == "2: this row isn't indented like the file's first row. Use . for a gap"
 }
 
 test "a layer is accepted exactly if its rows start in line, whatever follows them" {
   margins = List.filled_by(3, _ => each("", " ", "  ", "\t"))
   (below, after) = (each("", "##\n##\n##\n\n"), each("", " ", " // note"))
   text = below + margins.map(margin => "{margin}##{after}\n").join("")
-  expect (refusal(text) == "accepted") == (margins[0] == margins[1] == margins[2])
+  first = if below.is_empty() { margins[0] } else { "" }
+  expect (refusal(text) == "accepted") == margins.all(margin => margin == first)
 }
 
 const comment_line = " // note"
