@@ -14,7 +14,7 @@ Build it with `stet build -o tmp/threeview`, and then try:
 | `views SOLID` | The solid and its three views, as an answer key. |
 | `lines SOLID` | The views' lines, written as a correct attempt. |
 | `worksheet SOLID` | The solid, and grids to draw its views on. `--given front`, `top` or `side` draws that view for the student, and can be used twice. |
-| `puzzle SOLID` | The three views, and empty layers to mark the cubes in. It warns you if a second answer is within three changes. |
+| `puzzle SOLID` | The three views, and empty layers to mark the cubes in. It warns you if a second answer is within three changes, or `--changes N`. |
 | `mark SOLID ATTEMPT` | A score, each line that's missing, extra or in the wrong style, and the correct views. Pass the worksheet's `--given`, so that those views aren't marked. |
 | `ambiguity SOLID` | The nearest second solid, found by adding or removing up to three cubes, or `--changes N`. `--bare` prints just that solid, as a solid file. |
 

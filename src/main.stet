@@ -26,7 +26,7 @@ type Command =
   | views(solid: cli.File)  // draw the three views
   | lines(solid: cli.File)  // list the views' lines, as a correct attempt would
   | worksheet(solid: cli.File, Exercise)  // make an exercise in drawing the views
-  | puzzle(solid: cli.File)  // make an exercise in finding the solid from its views
+  | puzzle(solid: cli.File, Puzzle)  // make an exercise in finding the solid from its views
   | mark(solid: cli.File, attempt: cli.File, Exercise)  // mark a student's lines
   | ambiguity(solid: cli.File, Search)  // look for a second solid with the same views
 
@@ -37,6 +37,10 @@ fn Command.prints_input_file(self) -> Bool {
 data Exercise {
   given: List<View>,  // a view that's already drawn for the student
 } where not View.all.all(view => given.has(view)), "--given leaves no view to draw"
+
+data Puzzle {
+  changes: Changes = default_changes,  // warn of a second answer that differs by up to N cubes
+}
 
 data Search {
   changes: Changes = default_changes,  // add or remove up to N cubes
@@ -49,6 +53,7 @@ const default_changes = 3
 
 Options is cli.Cli { command as "COMMAND" }
 Exercise is cli.Cli { given as "--given" }
+Puzzle is cli.Cli { changes as "--changes N" }
 Search is cli.Cli { changes as "--changes N" }
 
 data Outcome { output: Text, found_fault: Bool = false, warning: Text? = none }
@@ -84,6 +89,11 @@ fn mark_attempt(solid: Solid, file: cli.File, given: [View]) -> Marks {
   marking.mark(projection.project(solid), attempt, given)
 }
 
+fn second_answer_warning(changes: Changes) -> Text {
+  option = if changes > default_changes { " with --changes {changes}" } else { "" }
+  "this puzzle has a second answer, which the ambiguity command shows{option}"
+}
+
 fn run(options: Options) -> Outcome {
   match options.command {
     :views(file) => Outcome { output: options.render(pages.answer_key(read_solid(file))) }
@@ -91,15 +101,11 @@ fn run(options: Options) -> Outcome {
     :worksheet(file, exercise) => Outcome {
       output: options.render(pages.worksheet(read_solid(file), exercise.given)),
     }
-    :puzzle(file) => {
+    :puzzle(file, puzzle) => {
       solid = read_solid(file)
       output = options.render(pages.puzzle(solid))
-      if ambiguity.second_solid(solid, default_changes) is none { return Outcome { output } }
-      Outcome {
-        output,
-        found_fault: true,
-        warning: "this puzzle has a second answer, which the ambiguity command shows",
-      }
+      if ambiguity.second_solid(solid, puzzle.changes) is none { return Outcome { output } }
+      Outcome { output, found_fault: true, warning: second_answer_warning(puzzle.changes) }
     }
     :mark(file, attempt, exercise) => {
       solid = read_solid(file)

@@ -327,3 +327,98 @@ test "an indented layer isn't moved back" with scenarios {
       == refused("solid:3: this row isn't indented like the file's first row. Use . for a gap")
   })
 }
+
+// Its nearest second solid is four changes away.
+const far_from_a_twin = "###\n###\n.#.\n##.\n\n.##\n#.#\n.#.\n...\n\n..#\n..#\n.#.\n...\n"
+
+const far_puzzle = """
+  Find the solid
+
+  Name: ______________________________
+
+    Top
+  4 +---+---+---+
+    |   |   |   |
+  3 +---+---+   |
+    |   |   |   |
+  2 +---+---+---+
+        |   |
+  1 +---+---+   .
+    |       |
+  0 +-------+   .
+    0   1   2   3
+
+    Front              Right side
+  3 .   +---+---+    3 .   +---+-------+
+        |   |   |          |   |       |
+  2 +---+ - +   |    2 .   |   + - + - +
+    |   |   |   |          |   |   :   |
+  1 +---+---+   |    1 +---+   + - + - +
+    |   :   |   |      |   :   |       |
+  0 +---+---+---+    0 +---+---+-------+
+    0   1   2   3      0   1   2   3   4
+
+  Third-angle projection. Visible: --- and |. Hidden: - - and :.
+
+  Mark the cubes in each layer. They're joined face to face, in one piece.
+  Layer 1 is the bottom. Each is seen from above, with its front edge lowest.
+
+  Layer 1    Layer 2    Layer 3
+  . . .      . . .      . . .
+  . . .      . . .      . . .
+  . . .      . . .      . . .
+  . . .      . . .      . . .
+
+  """
+
+const usual_warning =
+  "threeview: this puzzle has a second answer, which the ambiguity command shows"
+
+test "a puzzle can look further, and its warning says how far it was asked to" with scenarios {
+  with_tool(() => {
+    write_file("far", far_from_a_twin)
+    expect run_command("puzzle far") == CommandResult { stdout: far_puzzle }
+    expect run_command("puzzle far --changes 4") == CommandResult {
+      exit_code: 1,
+      stdout: far_puzzle,
+      stderr: "{usual_warning} with --changes 4\n",
+    }
+  })
+}
+
+test "a puzzle warns exactly when ambiguity finds a second solid, and its sheet stays the same"
+    with scenarios {
+  set_time_limit(120s)
+  with_tool(() => {
+    (text, nearest) = each((ambiguous, 2), (far_from_a_twin, 4))
+    write_file("solid", text)
+    puzzle = each("puzzle solid", "puzzle solid --svg")
+    page = run_command(puzzle).stdout
+    for changes in 1..=5 {
+      option = "--changes {changes}"
+      stderr = if changes > 3 { "{usual_warning} with {option}\n" } else { "{usual_warning}\n" }
+      expected = if changes < nearest {
+        CommandResult { stdout: page }
+      } else {
+        CommandResult { exit_code: 1, stdout: page, stderr }
+      }
+
+      expect run_command("{puzzle} {option}") == expected
+      expect run_command("ambiguity solid {option}").exit_code == expected.exit_code
+    }
+  })
+}
+
+test "puzzle and ambiguity refuse the same numbers of changes" with scenarios {
+  with_tool(() => {
+    command = each("puzzle", "ambiguity")
+    for changes in ["0", "-1", "1.5", "few", "9223372036854775808", ""] {
+      result = run_command("{command} step --changes {changes}")
+      expect (result.exit_code, result.stdout) == (2, "") and result.stderr.contains("--changes")
+    }
+
+    expect run_command("{command} step --changes 0").stderr.contains("at least 1")
+    expect run_command("{command} step --changes 9223372036854775807").exit_code == 0
+    expect run_command("puzzle step --bare").exit_code == 2
+  })
+}
