@@ -42,6 +42,7 @@ Both are UTF-8 text whose lines end with LF or CR LF, and in both, `//` starts a
 
 ## How far you can trust it
 **Proved,** for every solid and every drawing. src/edges.stet and src/shape.stet define the words.
+- **A solid file** that's accepted has all its rows indented alike, and no comment's line between two rows of one layer.
 - **The solid.** The cubes that were read keep their shape, and are moved to touch all six sides of their bounds. A solid that's accepted is in one piece.
 - **The views** have a line exactly where the solid has an edge, so there's none between cubes that form one flat face. The line is solid if any edge there is visible, and otherwise dashed.
 - **Whole lines.** The lines that a view's units are joined into cover exactly those units, in their styles. No two of one style overlap or meet end to end. The text for `lines` has one row for each line, and nothing else.
@@ -49,12 +50,13 @@ Both are UTF-8 text whose lines end with LF or CR LF, and in both, `//` starts a
 - **Marking.** In the views that are marked, a unit of line is a mistake exactly if it differs from the correct drawing, and the corrections cover each such unit once and no other. The score is the units that are right, out of the correct drawing's and the extra ones. It's full exactly when there's no mistake.
 - **A second solid** has the same three views, is in one piece, and differs by at least one cube and no more than you allowed. That's also checked on every call.
 - **The search misses nothing.** If any such solid exists, within the first one's bounds or not, then one is found, and none is nearer.
+- **A puzzle** has a warning exactly when `ambiguity` finds a second solid within the same number of changes.
 
-The proofs are about calls that finish, and say nothing of how long they take. They start once a file's text has been turned into cubes or lines, and stop before anything is worded or drawn.
+The proofs are about calls that finish, and say nothing of how long they take. The one about a solid file starts once each of its lines has been cut into an indent, a row and a comment. The others start once a file's text has been turned into cubes or lines. They all stop before anything is worded or drawn.
 
 **Only tested:**
 - Turning the files' text into cubes and lines, and that a good file is accepted.
-- That each command passes on the right solid, views and limit, and its exit code.
+- That each command passes on the right solid, views and limit, its exit code, and that a puzzle's warning is printed.
 - The kind that's named for each mistake, and the wording of a row of `lines`.
 - The sheets, as text and as SVG. Tests read the views, the layers, the score and the corrections back from what's printed.
 - The picture of the solid, which is compared with what rays to the eye would show.

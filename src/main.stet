@@ -10,6 +10,7 @@ import ./marking { Marks }
 import ./pages
 import ./plain_text
 import ./projection
+import ./shape { changes_between }
 import ./sheet { Layout, Sheet }
 import ./solid { Solid }
 import ./solid_file
@@ -94,7 +95,25 @@ fn second_answer_warning(changes: Changes) -> Text {
   "this puzzle has a second answer, which the ambiguity command shows{option}"
 }
 
+spec fn has_second_solid(solid: Solid, changes: Int) -> Bool {
+  any other: Solid {
+    ambiguity.is_second_solid(solid, other) and changes_between(solid, other) <= changes
+  }
+}
+
 fn run(options: Options) -> Outcome {
+  // `puzzle` warns exactly when `ambiguity` finds a second solid, which is when there is one.
+  claim if succeeds {
+    any read_solid(_) returned solid {
+      match options.command {
+        :puzzle(_, puzzle) => result.found_fault == has_second_solid(solid, puzzle.changes)
+          and (result.warning is not none) == result.found_fault
+        :ambiguity(_, search) => result.found_fault == has_second_solid(solid, search.changes)
+        else => true
+      }
+    }
+  }
+
   match options.command {
     :views(file) => Outcome { output: options.render(pages.answer_key(read_solid(file))) }
     :lines(file) => Outcome { output: line_file.format(projection.project(read_solid(file))) }

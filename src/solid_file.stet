@@ -11,14 +11,42 @@ fn kind(line: Line) -> Kind {
   if not line.content.is_empty() { :row } else if line.has_comment { :comment } else { :blank }
 }
 
+// Whether this line is a comment between two rows that have no blank line between them.
+spec fn is_comment_in_layer(lines: [Line], at: Int) -> Bool {
+  any above in 0..at {
+    any below in at + 1..lines.size {
+      kind(lines[above]) is :row
+        and kind(lines[at]) is :comment
+        and kind(lines[below]) is :row
+        and every between in above..below { kind(lines[between]) is not :blank }
+    }
+  }
+}
+
+spec fn has_rows_in_line(lines: [Line]) -> Bool {
+  every one in lines {
+    every other in lines {
+      if kind(one) is :row and kind(other) is :row { one.indent == other.indent }
+    }
+  }
+}
+
 pub fn parse(text: Str) -> Solid {
   claim if succeeds { is_tight(result) and is_one_piece(result) }
+  claim if succeeds {
+    lines = input.lines(text)
+    has_rows_in_line(lines) and every at in 0..lines.size { not is_comment_in_layer(lines, at) }
+  }
 
   lines = input.lines(text)
   check_comments(lines)
   layers = split_layers(lines)
   var cubes = List<Cube>()
   for z, layer in layers {
+    invariant every done in layers[..z] {
+      every row in done { row.indent == layers[0][0].indent }
+    }
+
     check_shape(layer, layers[0])
     for index, row in layer {
       for x, symbol in row.content.bytes {
@@ -46,8 +74,24 @@ pub fn parse(text: Str) -> Solid {
 
 // A comment's line between two rows may have been meant to start a new layer.
 fn check_comments(lines: [Line]) {
+  claim fails == any at in 0..lines.size { is_comment_in_layer(lines, at) }
+
   var last_row: Size? = none  // A blank line clears this.
   for at, line in lines {
+    invariant every earlier in 0..at { not is_comment_in_layer(lines[..at], earlier) }
+    invariant if last_row is some(above) {
+      above < at
+        and kind(lines[above]) is :row
+        and every later in above + 1..at { kind(lines[later]) is :comment }
+    }
+
+    invariant every above in 0..at {
+      if kind(lines[above]) is :row
+          and (every later in above..at { kind(lines[later]) is not :blank }) {
+        last_row is not none
+      }
+    }
+
     match kind(line) {
       :row => {
         if last_row is some(above) and above + 1 < at {
@@ -65,8 +109,20 @@ fn check_comments(lines: [Line]) {
 }
 
 fn split_layers(lines: [Line]) -> List<Layer> {
+  claim every line in lines {
+    if kind(line) is :row {
+      any layer in result { layer.has(line) }
+    }
+  }
+
   var layers = List<Layer>(), layer = List<Line>()
-  for line in lines {
+  for at, line in lines {
+    invariant every seen in lines[..at] {
+      if kind(seen) is :row {
+        layer.has(seen) or any done in layers { done.has(seen) }
+      }
+    }
+
     if kind(line) is :row {
       layer.push(line)
     } else if kind(line) is :blank and not layer.is_empty() {
@@ -81,6 +137,10 @@ fn split_layers(lines: [Line]) -> List<Layer> {
 // Padding a short row or layer, or moving a row into line, would mean guessing where its cubes were
 // meant to be.
 fn check_shape(layer: Layer, first: Layer) {
+  claim if succeeds {
+    every row in layer { row.indent == first[0].indent }
+  }
+
   width = first[0].content.size
   for row in layer {
     if not row.content.bytes.all(symbol => symbol is '#' | '.') {
