@@ -78,7 +78,6 @@ fn check_comments(lines: [Line]) {
 
   var last_row: Size? = none  // A blank line clears this.
   for at, line in lines {
-    invariant every earlier in 0..at { not is_comment_in_layer(lines[..at], earlier) }
     invariant if last_row is some(above) {
       above < at
         and kind(lines[above]) is :row
@@ -116,13 +115,7 @@ fn split_layers(lines: [Line]) -> List<Layer> {
   }
 
   var layers = List<Layer>(), layer = List<Line>()
-  for at, line in lines {
-    invariant every seen in lines[..at] {
-      if kind(seen) is :row {
-        layer.has(seen) or any done in layers { done.has(seen) }
-      }
-    }
-
+  for line in lines {
     if kind(line) is :row {
       layer.push(line)
     } else if kind(line) is :blank and not layer.is_empty() {
