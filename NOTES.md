@@ -26,3 +26,4 @@
 - A search never gives up, however long it takes.
 - A puzzle that has a second answer is still printed, and its sheet is the same whatever `--changes` is.
 - If `puzzle` was asked for more than three changes, its warning has `--changes N` with that number, to pass to `ambiguity`.
+- A sheet needn't fit a page. Text may be over 80 columns wide, and an SVG sheet is one page that's scaled to fit, however small that prints.
