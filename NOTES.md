@@ -7,12 +7,15 @@
 4. I get full marks exactly when my lines are the right ones, and every correction is a real mistake of mine.
 5. A second solid is really a different solid, in one piece, and has exactly the same three views.
 6. If I'm told that no second solid is within some number of changes, there is none.
-7. My solid file is refused if a comment's line stands between two rows of one layer, or if its rows aren't all indented alike. No other comment or indent changes the solid.
+7. My solid file, or my answer to a puzzle, is refused if a comment's line stands between two rows of one layer, or if its rows aren't all indented alike. No other comment or indent changes the solid.
 8. For the same solid and number of changes, `puzzle` warns me exactly when `ambiguity` finds a second solid.
+9. My answer to a puzzle is correct exactly when it's in one piece and has the puzzle's three views, whether or not it's the teacher's solid.
+10. My row in the class's table has the score and verdict that `mark` gives my file alone, whatever the other files hold, and my views' scores add up to my total.
+11. A common mistake's count is exactly the number of marked files that have that mistake, at every unit of its line.
 
 ## Other rules
 - A solid may have overhangs and sealed hollows.
-- Empty rows, columns and layers around a solid are dropped, so its lowest cubes are always in layer 1.
+- Empty rows, columns and layers around a solid are dropped, so its lowest cubes are always in layer 1. A puzzle's sheet has the size that's left, and nothing is dropped from an answer to it.
 - The side view is from the right.
 - Where two cubes meet only along an edge, that edge is drawn.
 - A student's grid is square, and two units larger than the solid's longest side, so that it doesn't show a view's proportions.
@@ -27,3 +30,7 @@
 - A puzzle that has a second answer is still printed, and its sheet is the same whatever `--changes` is.
 - If `puzzle` was asked for more than three changes, its warning has `--changes N` with that number, to pass to `ambiguity`.
 - A sheet needn't fit a page. Text may be over 80 columns wide, and an SVG sheet is one page that's scaled to fit, however small that prints.
+- An answer with one row or layer of the wrong size is refused with the puzzle's size too, and so is an empty file.
+- An answer in several pieces is `in pieces` whether or not its lines are right. One with no cubes is `not yet`.
+- A file that's named twice has two rows, and counts as two students.
+- Common mistakes of one view and count are in this order: missing visible, missing hidden, should be solid, should be dashed, extra. Then horizontals go from the bottom up, and verticals from left to right.
