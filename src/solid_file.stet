@@ -2,7 +2,7 @@
 // above, so its last row is the front. `#` is a cube and `.` is a gap.
 import ./input { Invalid, Line }
 import ./shape { is_one_piece, is_tight }
-import ./solid { Cube, Solid }
+import ./solid { Bounds, Cube, Solid }
 
 type Layer = List<Line>
 type Kind = row | comment | blank
@@ -41,20 +41,9 @@ pub fn parse(text: Str) -> Solid {
   lines = input.lines(text)
   check_comments(lines)
   layers = split_layers(lines)
-  var cubes = List<Cube>()
-  for z, layer in layers {
-    invariant every done in layers[..z] {
-      every row in done { row.indent == layers[0][0].indent }
-    }
+  for layer in layers { check_shape(layer, layers[0]) }
 
-    check_shape(layer, layers[0])
-    for index, row in layer {
-      for x, symbol in row.content.bytes {
-        if symbol == '#' { cubes.push(Cube { x, y: layer.size - 1 - index, z }) }
-      }
-    }
-  }
-
+  cubes = cubes_in(layers)
   if cubes.is_empty() {
     fail Invalid { line_number: none, reason: "there are no cubes" }
   }
@@ -70,6 +59,35 @@ pub fn parse(text: Str) -> Solid {
   }
 
   solid
+}
+
+// Reads a student's answer to a puzzle whose sheet has these bounds. Its cubes stay where they were
+// put, and there may be loose ones, or none.
+pub fn parse_answer(text: Str, bounds: Bounds) -> Solid {
+  lines = input.lines(text)
+  check_comments(lines)
+  layers = split_layers(lines)
+  for layer in layers {
+    for row in layer { check_row(row, layers[0][0]) }
+  }
+
+  check_size(layers, bounds)
+  var answer = Solid.empty(bounds)
+  for cube in cubes_in(layers) { answer.add(cube) }
+  answer
+}
+
+fn cubes_in(layers: [Layer]) -> List<Cube> {
+  var cubes = List<Cube>()
+  for z, layer in layers {
+    for index, row in layer {
+      for x, symbol in row.content.bytes {
+        if symbol == '#' { cubes.push(Cube { x, y: layer.size - 1 - index, z }) }
+      }
+    }
+  }
+
+  cubes
 }
 
 // A comment's line between two rows may have been meant to start a new layer.
@@ -136,14 +154,7 @@ fn check_shape(layer: Layer, first: Layer) {
 
   width = first[0].content.size
   for row in layer {
-    if not row.content.bytes.all(symbol => symbol is '#' | '.') {
-      fail row.invalid("expected only # for a cube and . for a gap")
-    }
-
-    if row.indent != first[0].indent {
-      fail row.invalid("this row isn't indented like the file's first row. Use . for a gap")
-    }
-
+    check_row(row, first[0])
     if row.content.size != width {
       fail row.invalid("this row is {row.content.size} wide, but the first is {width}")
     }
@@ -153,6 +164,42 @@ fn check_shape(layer: Layer, first: Layer) {
     rows = layer.size.with_noun("row", "rows")
     fail layer[0].invalid("this layer has {rows}, but the first has {first.size}")
   }
+}
+
+fn check_row(row: Line, first: Line) {
+  if not row.content.bytes.all(symbol => symbol is '#' | '.') {
+    fail row.invalid("expected only # for a cube and . for a gap")
+  }
+
+  if row.indent != first.indent {
+    fail row.invalid("this row isn't indented like the file's first row. Use . for a gap")
+  }
+}
+
+fn check_size(layers: [Layer], bounds: Bounds) {
+  size = size_in_words(bounds)
+  for layer in layers {
+    if layer.first_where(row => row.content.size != bounds.width) is some(row) {
+      fail row.invalid("this row is {row.content.size} wide, but the puzzle has {size}")
+    }
+
+    if layer.size != bounds.depth {
+      rows = layer.size.with_noun("row", "rows")
+      fail layer[0].invalid("this layer has {rows}, but the puzzle has {size}")
+    }
+  }
+
+  if layers.size != bounds.height {
+    found = layers.size.with_noun("layer", "layers")
+    fail Invalid { line_number: none, reason: "this answer has {found}, but the puzzle has {size}" }
+  }
+}
+
+fn size_in_words(bounds: Bounds) -> Text {
+  layers = bounds.height.with_noun("layer", "layers")
+  rows = bounds.depth.with_noun("row", "rows")
+  columns = bounds.width.with_noun("column", "columns")
+  "{layers}, {rows} and {columns}"
 }
 
 pub fn format(solid: Solid) -> Text {

@@ -1,4 +1,4 @@
-import ./solid { Bounds }
+import ./samples { numbered_solid }
 
 fn refusal(text: Str) -> Text {
   _ = parse(text) catch e { return "{e.line_number else 0}: {e.reason}" }
@@ -105,4 +105,48 @@ test "rows are read as they stand, or the first that's out of line is named" {
   } else {
     expect format(parse(text)) == "##\n#.\n\n.#\n..\n"
   }
+}
+
+fn answer_refusal(text: Str, bounds: Bounds) -> Text {
+  _ = parse_answer(text, bounds) catch e { return "{e.line_number else 0}: {e.reason}" }
+  "accepted"
+}
+
+test "an answer's cubes stay where they were put, even if they're loose or there are none" {
+  bounds = Bounds { width: 3, depth: 2, height: 2 }
+  expect parse_answer("...\n...\n\n..#\n...\n", bounds).cubes == Set.of([Cube { x: 2, y: 1, z: 1 }])
+  for number in 0..1 << 12 {
+    answer = numbered_solid(bounds, number)
+    expect parse_answer(format(answer), bounds) == answer
+  }
+}
+
+test "an answer of any other size is refused with the puzzle's" {
+  bounds = Bounds { width: 4, depth: 3, height: 2 }
+  written = Bounds { width: each(1..=5), depth: each(1..=5), height: each(0..=5) }
+  message = answer_refusal(format(Solid.empty(written)), bounds)
+  if written == bounds {
+    expect message == "accepted"
+  } else {
+    expect message.ends_with(", but the puzzle has 2 layers, 3 rows and 4 columns")
+  }
+}
+
+test "the part of an answer that has the wrong size is named" {
+  step = Bounds { width: 2, depth: 1, height: 2 }
+  size = "but the puzzle has 2 layers, 1 row and 2 columns"
+  expect answer_refusal("##\n\n#", step) == "3: this row is 1 wide, {size}"
+  expect answer_refusal("###\n\n#.", step) == "1: this row is 3 wide, {size}"
+  expect answer_refusal("##\n\n#.\n..", step) == "3: this layer has 2 rows, {size}"
+  expect answer_refusal("##", step) == "0: this answer has 1 layer, {size}"
+  expect answer_refusal("// blank", step) == "0: this answer has 0 layers, {size}"
+}
+
+test "an answer has a solid file's limits on symbols, comments and indents" {
+  step = Bounds { width: 2, depth: 1, height: 2 }
+  for text in ["##\n\n#é", "##\n// top\n#.", "##\n\n #.", "## // bottom\r\r#."] {
+    expect answer_refusal(text, step) == refusal(text) and refusal(text) != "accepted"
+  }
+
+  expect answer_refusal("// Ann\r\n ## // bottom\r\n\r\n// top\r\n #.\r\n", step) == "accepted"
 }
