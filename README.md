@@ -8,6 +8,7 @@ Build it with `stet build -o tmp/threeview`, and then try:
     tmp/threeview worksheet examples/bracket.solid --given top --svg > tmp/worksheet.svg
     tmp/threeview mark examples/bracket.solid examples/bracket.attempt
     tmp/threeview ambiguity examples/ambiguous.solid
+    tmp/threeview mark examples/ambiguous.solid examples/ambiguous.answer --puzzle
 
 | Command | What it prints |
 |-|-|
@@ -16,11 +17,12 @@ Build it with `stet build -o tmp/threeview`, and then try:
 | `worksheet SOLID` | The solid, and grids to draw its views on. `--given front`, `top` or `side` draws that view for the student, and can be used twice. |
 | `puzzle SOLID` | The three views, and empty layers to mark the cubes in. It warns you if a second answer is within three changes, or `--changes N`. |
 | `mark SOLID ATTEMPT` | A score, each line that's missing, extra or in the wrong style, and the correct views. Pass the worksheet's `--given`, so that those views aren't marked. |
+| `mark SOLID ANSWER --puzzle` | The same, for the views of a student's solid. It's correct if it's in one piece and has the puzzle's views, even if it isn't your solid. |
 | `ambiguity SOLID` | The nearest second solid, found by adding or removing up to three cubes, or `--changes N`. `--bare` prints just that solid, as a solid file. |
 
 Sheets are text, or with `--svg` a page to print, which adds a picture of the solid. `--first-angle` changes the layout from third angle.
 
-The exit code is 1 if an attempt has a mistake or a second solid is found, 2 for bad input, 3 if the output couldn't be written, 141 if its reader closed the pipe, and otherwise 0.
+The exit code is 1 if an attempt or an answer isn't correct or a second solid is found, 2 for bad input, 3 if the output couldn't be written, 141 if its reader closed the pipe, and otherwise 0.
 
 Three changes take a second or two on a solid of 30 cubes each way. Each further change multiplies the time, so that 12 can take ten seconds on a solid of 5 cubes each way, and many more may never finish.
 
@@ -36,7 +38,9 @@ An **attempt** has a line for each stroke of the pencil: `front`, `top` or `side
     front visible 0,0 2,0 2,1 1,1
     front visible 1,1 1,2 0,2 0,0
 
-Both are UTF-8 text whose lines end with LF or CR LF, and in both, `//` starts a comment. An attempt may have comments anywhere, and any indents. A solid has two limits, and is refused if it breaks either:
+An **answer** to a puzzle is written like a solid, with exactly the layers, rows and columns of the puzzle's sheet. Its cubes stay where they're put. Loose cubes, or none, are marked as a mistake.
+
+All three are UTF-8 text whose lines end with LF or CR LF, and in which `//` starts a comment. An attempt may have comments anywhere, and any indents. A solid or an answer has two limits, and is refused if it breaks either:
 - A line that's only a comment can't stand between two rows that have no blank line between them. Only a blank line separates layers.
 - Every row is indented exactly like the file's first row, with the same spaces and tabs. Use `.` for a gap. The indent of a comment or a blank line doesn't matter.
 

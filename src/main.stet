@@ -3,7 +3,7 @@ import cli
 import io
 import system
 import ./ambiguity
-import ./drawing { View }
+import ./drawing { Drawing, View }
 import ./input
 import ./line_file
 import ./marking { Marks }
@@ -12,7 +12,7 @@ import ./plain_text
 import ./projection
 import ./shape { changes_between }
 import ./sheet { Layout, Sheet }
-import ./solid { Solid }
+import ./solid { Bounds, Solid }
 import ./solid_file
 import ./svg
 
@@ -28,7 +28,7 @@ type Command =
   | lines(solid: cli.File)  // list the views' lines, as a correct attempt would
   | worksheet(solid: cli.File, Exercise)  // make an exercise in drawing the views
   | puzzle(solid: cli.File, Puzzle)  // make an exercise in finding the solid from its views
-  | mark(solid: cli.File, attempt: cli.File, Exercise)  // mark a student's lines
+  | mark(solid: cli.File, attempt: cli.File, Marking)  // mark a student's lines or solid
   | ambiguity(solid: cli.File, Search)  // look for a second solid with the same views
 
 fn Command.prints_input_file(self) -> Bool {
@@ -37,7 +37,16 @@ fn Command.prints_input_file(self) -> Bool {
 
 data Exercise {
   given: List<View>,  // a view that's already drawn for the student
-} where not View.all.all(view => given.has(view)), "--given leaves no view to draw"
+} where leaves_a_view(given), "--given leaves no view to draw"
+
+data Marking {
+  given: List<View>,  // a view that's already drawn for the student
+  puzzle: Bool,       // mark a solid that answers the puzzle, in place of lines
+}
+  where leaves_a_view(given), "--given leaves no view to draw",
+    not puzzle or given.is_empty(), "--puzzle can't be used with --given"
+
+fn leaves_a_view(given: [View]) -> Bool { not View.all.all(view => given.has(view)) }
 
 data Puzzle {
   changes: Changes = default_changes,  // warn of a second answer that differs by up to N cubes
@@ -54,6 +63,7 @@ const default_changes = 3
 
 Options is cli.Cli { command as "COMMAND" }
 Exercise is cli.Cli { given as "--given" }
+Marking is cli.Cli { given as "--given" }
 Puzzle is cli.Cli { changes as "--changes N" }
 Search is cli.Cli { changes as "--changes N" }
 
@@ -81,13 +91,23 @@ fn Options.render(self, page: Sheet) -> Text {
   if @svg { svg.render(page, layout) } else { plain_text.render(page, layout) }
 }
 
-fn mark_attempt(solid: Solid, file: cli.File, given: [View]) -> Marks {
+fn read_attempt(file: cli.File, bounds: Bounds) -> Drawing {
   text = read_text(file)
-  attempt = line_file.parse(text, sheet.grid_size(solid.bounds)) catch invalid {
-    fail refusal(file, invalid)
-  }
+  line_file.parse(text, sheet.grid_size(bounds)) catch invalid { fail refusal(file, invalid) }
+}
 
-  marking.mark(projection.project(solid), attempt, given)
+fn read_answer(file: cli.File, bounds: Bounds) -> Solid {
+  text = read_text(file)
+  solid_file.parse_answer(text, bounds) catch invalid { fail refusal(file, invalid) }
+}
+
+// `views` and `bounds` are those of the teacher's solid.
+fn Marking.mark_file(self, file: cli.File, views: Drawing, bounds: Bounds) -> Marks {
+  if @puzzle {
+    marking.mark_answer(views, read_answer(file, bounds))
+  } else {
+    marking.mark(views, read_attempt(file, bounds), @given)
+  }
 }
 
 fn second_answer_warning(changes: Changes) -> Text {
@@ -126,12 +146,12 @@ fn run(options: Options) -> Outcome {
       if ambiguity.second_solid(solid, puzzle.changes) is none { return Outcome { output } }
       Outcome { output, found_fault: true, warning: second_answer_warning(puzzle.changes) }
     }
-    :mark(file, attempt, exercise) => {
+    :mark(file, attempt, method) => {
       solid = read_solid(file)
-      marks = mark_attempt(solid, attempt, exercise.given)
+      marks = method.mark_file(attempt, projection.project(solid), solid.bounds)
       Outcome {
         output: options.render(pages.corrections(solid, marks)),
-        found_fault: not marks.mistakes.is_empty(),
+        found_fault: marks.verdict() != :correct,
       }
     }
     :ambiguity(file, search) => {

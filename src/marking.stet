@@ -1,5 +1,7 @@
 // Compares a student's lines with the right ones, a unit at a time.
 import ./drawing { Drawing, Segment, Stroke, Style, View, covers, run_together }
+import ./projection { project }
+import ./solid { Solid }
 
 pub table Mistake   | letter: Str | wording: Str {
   missing_visible   | "M"         | "a visible line is missing"
@@ -18,8 +20,15 @@ pub table mistake(expected: Style?, drawn: Style?) -> Mistake? {
   _              | _              => none
 }
 
-// `right` counts the units that were drawn correctly.
-pub data Marks { right: Int, mistakes: Map<Segment, Mistake> }
+// `right` counts the units that were drawn correctly. Only a puzzle's answer can be in pieces.
+pub data Marks { right: Int, mistakes: Map<Segment, Mistake>, is_in_pieces: Bool = false }
+
+pub type Verdict = correct | not_yet | in_pieces
+
+pub fn Marks.verdict(self) -> Verdict {
+  if @is_in_pieces { return :in_pieces }
+  if @mistakes.is_empty() { :correct } else { :not_yet }
+}
 
 // The views that were `given` on the worksheet aren't marked.
 pub fn mark(expected: Drawing, attempt: Drawing, given: [View]) -> Marks {
@@ -68,6 +77,11 @@ pub fn mark(expected: Drawing, attempt: Drawing, given: [View]) -> Marks {
   prove right + mistakes.size == segments.keys().count(unit => not given.has(unit.view))
   proof count_both_drawings(expected, attempt, given, segments.keys())
   Marks { right, mistakes }
+}
+
+// A puzzle may have several answers, so one is judged by its views and not by the teacher's cubes.
+pub fn mark_answer(expected: Drawing, answer: Solid) -> Marks {
+  Marks { ..mark(expected, project(answer), []), is_in_pieces: answer.loose_cube() is not none }
 }
 
 pub spec fn marked_units(drawing: Drawing, given: [View]) -> [Segment] {

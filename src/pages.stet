@@ -56,10 +56,13 @@ pub fn puzzle(solid: Solid) -> Sheet {
 }
 
 pub fn corrections(solid: Solid, marks: Marks) -> Sheet {
-  verdict = if marks.mistakes.is_empty() { "Correct" } else { "Not yet correct" }
-  var blocks: List<Block> = [
-    :paragraph("{verdict}: {marks.right} of {marks.total()} units of line are right."),
-  ]
+  verdict = if marks.verdict() == :correct { "Correct" } else { "Not yet correct" }
+  var summary = "{verdict}: {marks.right} of {marks.total()} units of line are right."
+  if marks.is_in_pieces {
+    summary.add("\nYour cubes aren't joined face to face in one piece.")
+  }
+
+  var blocks: List<Block> = [:paragraph(summary)]
   if not marks.mistakes.is_empty() {
     lines = marking.corrections(marks.mistakes).map(((stroke, mistake)) => {
       (from, to) = stroke.ends()
