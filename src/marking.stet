@@ -20,8 +20,11 @@ pub table mistake(expected: Style?, drawn: Style?) -> Mistake? {
   _              | _              => none
 }
 
-// `right` counts the units that were drawn correctly. Only a puzzle's answer can be in pieces.
-pub data Marks { right: Int, mistakes: Map<Segment, Mistake>, is_in_pieces: Bool = false }
+pub data Marks {
+  right: Map<Segment, Style>,  // the units that were drawn correctly
+  mistakes: Map<Segment, Mistake>,
+  is_in_pieces: Bool = false,  // only a puzzle's answer can be
+}
 
 pub type Verdict = correct | not_yet | in_pieces
 
@@ -48,33 +51,34 @@ pub fn mark(expected: Drawing, attempt: Drawing, given: [View]) -> Marks {
   }
 
   // The score is the units that are right, out of the correct drawing's and the extra ones.
-  claim result.right == marked_units(expected, given)
+  claim result.score().right == marked_units(expected, given)
     .count(unit => attempt.style_at(unit) == expected.style_at(unit))
 
-  claim result.total()
+  claim result.score().out_of
     == marked_units(expected, given).size
       + marked_units(attempt, given).count(unit => expected.style_at(unit) is none)
 
   // Full marks are for the right lines, and for nothing else.
-  claim (result.right == result.total()) == every segment: Segment {
+  claim (result.score().right == result.score().out_of) == every segment: Segment {
     given.has(segment.view) or attempt.style_at(segment) == expected.style_at(segment)
   }
 
   var segments = Set.of(expected.styles.keys())
   segments.extend(attempt.styles.keys())
 
-  var right = 0, mistakes = Map<Segment, Mistake>()
+  var right = Map<Segment, Style>(), mistakes = Map<Segment, Mistake>()
   for segment in segments {
     if given.has(segment.view) { continue }
-    match mistake(expected.style_at(segment), attempt.style_at(segment)) {
+    style = expected.style_at(segment)
+    match mistake(style, attempt.style_at(segment)) {
       some(kind) => mistakes[segment] = kind
-      none => right += 1
+      none => right[segment] = style else panic("a right unit is in both drawings")
     }
   }
 
-  prove right == segments.keys()
+  prove right.size == segments.keys()
     .count(unit => not given.has(unit.view) and attempt.style_at(unit) == expected.style_at(unit))
-  prove right + mistakes.size == segments.keys().count(unit => not given.has(unit.view))
+  prove right.size + mistakes.size == segments.keys().count(unit => not given.has(unit.view))
   proof count_both_drawings(expected, attempt, given, segments.keys())
   Marks { right, mistakes }
 }
@@ -138,8 +142,24 @@ proof fn same_size(one: [Segment], other: [Segment]) {
   pigeonhole(other, segment => segment, one)
 }
 
+pub data Score { right: Int, out_of: Int }
+
 // Extra lines count against the student, so filling the grid doesn't pay.
-pub fn Marks.total(self) -> Int { @right + @mistakes.size }
+pub fn Marks.score(self) -> Score {
+  Score { right: @right.size, out_of: @right.size + @mistakes.size }
+}
+
+pub fn Marks.view_score(self, view: View) -> Score {
+  right = @right.count((unit, _) => unit.view == view)
+  Score { right, out_of: right + @mistakes.count((unit, _) => unit.view == view) }
+}
+
+// The correct drawing's dashed units that the student has dashed, out of all of them.
+pub fn Marks.hidden_score(self) -> Score {
+  right = @right.count((_, style) => style == :hidden)
+  missed = @mistakes.count((_, kind) => kind is :missing_hidden | :should_be_hidden)
+  Score { right, out_of: right + missed }
+}
 
 // Returns the mistakes view by view, joined into lines that are as long as they can be.
 pub fn corrections(mistakes: Map<Segment, Mistake>) -> List<(Stroke, Mistake)> {

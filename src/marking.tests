@@ -24,7 +24,7 @@ test "each kind of mistake is named, for just the part that's wrong" {
     "top 1,3 1,4 missing_hidden",
     "top 1,0 1,2 should_be_hidden",
   ]
-  expect (result.right, result.total()) == (3, 11)
+  expect result.score() == Score { right: 3, out_of: 11 }
 }
 
 test "a line in the wrong view earns nothing" {
@@ -38,7 +38,7 @@ test "a given view neither earns nor loses marks" {
     "front visible 2,0 9,0\ntop visible 0,0 2,0",
     [:front],
   )
-  expect (result.right, result.total()) == (2, 2)
+  expect result.score() == Score { right: 2, out_of: 2 }
 }
 
 test "the score counts the units that are right, out of those in either drawing" (
@@ -47,10 +47,34 @@ test "the score counts the units that are right, out of those in either drawing"
 ) {
   (expected, attempt) = (project(random_solid(one)), project(random_solid(other)))
   result = mark(expected, attempt, [])
-  expect result.right
+  expect result.score().right
     == expected.styles.count((segment, style) => attempt.styles.get(segment) == style)
-  expect result.total()
+  expect result.score().out_of
     == expected.styles.size + attempt.styles.count((segment, _) => not expected.styles.has(segment))
   expect corrections(result.mistakes).sum(((stroke, _)) => stroke.end - stroke.start)
     == result.mistakes.size
+}
+
+test "a view's score is what it would get if the other two were given" (
+  one: u32,
+  other: u32,
+  view: View,
+) {
+  (expected, attempt) = (project(random_solid(one)), project(random_solid(other)))
+  expect mark(expected, attempt, []).view_score(view)
+    == mark(expected, attempt, View.all.filter(given => given != view)).score()
+}
+
+test "the hidden score is for dashing the correct drawing's dashed units, in the marked views" {
+  result = marks(
+    "front hidden 0,0 6,0\nfront visible 0,1 1,1\ntop hidden 0,0 2,0",
+    """
+      front hidden 0,0 3,0    // right
+      front visible 2,0 4,0   // solid, even where it's dashed too
+      front hidden 0,1 5,1    // where the edge is visible, and where there's none
+      top hidden 0,0 1,0      // in the given view
+      """,
+    [:top],
+  )
+  expect result.hidden_score() == Score { right: 2, out_of: 6 }
 }

@@ -57,7 +57,8 @@ pub fn puzzle(solid: Solid) -> Sheet {
 
 pub fn corrections(solid: Solid, marks: Marks) -> Sheet {
   verdict = if marks.verdict() == :correct { "Correct" } else { "Not yet correct" }
-  var summary = "{verdict}: {marks.right} of {marks.total()} units of line are right."
+  score = marks.score()
+  var summary = "{verdict}: {score.right} of {score.out_of} units of line are right."
   if marks.is_in_pieces {
     summary.add("\nYour cubes aren't joined face to face in one piece.")
   }
