@@ -34,3 +34,5 @@
 - An answer in several pieces is `in pieces` whether or not its lines are right. One with no cubes is `not yet`.
 - A file that's named twice has two rows, and counts as two students.
 - Common mistakes of one view and count are in this order: missing visible, missing hidden, should be solid, should be dashed, extra. Then horizontals go from the bottom up, and verticals from left to right.
+- The class's table lines up by width on a terminal. It shows a control character in a file's name, such as a line break, as U+FFFD, and leaves out invisible direction marks.
+- `-` or an empty argument in place of a FILE is a mistake in the command line, so `class` marks nothing.

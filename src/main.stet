@@ -3,6 +3,7 @@ import cli
 import io
 import system
 import ./ambiguity
+import ./class_results { Paper }
 import ./drawing { Drawing, View }
 import ./input
 import ./line_file
@@ -21,7 +22,9 @@ data Options {
   svg: Bool,          // print an SVG page in place of text
   first_angle: Bool,  // lay out the views in first angle, and not third
   command: Command,
-} where not (svg and command.prints_input_file()), "--svg can't be used with lines or --bare"
+}
+  where not (svg and command.prints_input_file()), "--svg can't be used with lines or --bare",
+    not (svg and command is :class(..)), "--svg can't be used with class"
 
 type Command =
   | views(solid: cli.File)  // draw the three views
@@ -29,6 +32,7 @@ type Command =
   | worksheet(solid: cli.File, Exercise)  // make an exercise in drawing the views
   | puzzle(solid: cli.File, Puzzle)  // make an exercise in finding the solid from its views
   | mark(solid: cli.File, attempt: cli.File, Marking)  // mark a student's lines or solid
+  | class(solid: cli.File, files: Files, Marking)  // mark many students' files, in one table
   | ambiguity(solid: cli.File, Search)  // look for a second solid with the same views
 
 fn Command.prints_input_file(self) -> Bool {
@@ -57,6 +61,7 @@ data Search {
   bare: Bool,                          // print only the second solid, as a solid file
 }
 
+type Files = List<cli.File> where it.size > 0
 type Changes = Int where it >= 1
 
 const default_changes = 3
@@ -67,7 +72,12 @@ Marking is cli.Cli { given as "--given" }
 Puzzle is cli.Cli { changes as "--changes N" }
 Search is cli.Cli { changes as "--changes N" }
 
-data Outcome { output: Text, found_fault: Bool = false, warning: Text? = none }
+data Outcome {
+  output: Text,
+  found_fault: Bool = false,
+  warning: Text? = none,
+  refusals: List<Refusal> = [],  // the files that were left out of the output
+}
 
 // An input that can't be used, with the message for the user.
 type Refusal { message: Text }
@@ -107,6 +117,25 @@ fn Marking.mark_file(self, file: cli.File, views: Drawing, bounds: Bounds) -> Ma
     marking.mark_answer(views, read_answer(file, bounds))
   } else {
     marking.mark(views, read_attempt(file, bounds), @given)
+  }
+}
+
+fn mark_class(solid: Solid, files: [cli.File], method: Marking) -> Outcome {
+  views = projection.project(solid)
+  var papers = List<Paper>(), refusals = List<Refusal>()
+  for file in files {
+    marks: Marks? = method.mark_file(file, views, solid.bounds) catch refused {
+      refusals.push(refused)
+      none
+    }
+
+    papers.push(Paper { name: file.text(), marks })
+  }
+
+  Outcome {
+    output: class_results.as_text(papers, method.given),
+    found_fault: papers.any(paper => paper.verdict() != :correct),
+    refusals,
   }
 }
 
@@ -154,6 +183,7 @@ fn run(options: Options) -> Outcome {
         found_fault: marks.verdict() != :correct,
       }
     }
+    :class(file, files, method) => mark_class(read_solid(file), files, method)
     :ambiguity(file, search) => {
       solid = read_solid(file)
       second = ambiguity.second_solid(solid, search.changes)
@@ -168,16 +198,22 @@ fn run(options: Options) -> Outcome {
   }
 }
 
+fn complain(message: Str) { Log.line("threeview: {system.unquoted_line(message)}") }
+
 fn main() -> u8 {
   options = cli.read<Options>("threeview") catch e { return cli.report(e) }
   outcome = run(options) catch e {
-    return io.report(2, "threeview: {system.unquoted_line(e.message)}")
+    complain(e.message)
+    return 2
   }
+
+  for refused in outcome.refusals { complain(refused.message) }
 
   io.with_stdout(add => add(outcome.output)) catch e {
     return io.report(3, "threeview: the output is incomplete: {e}")
   }
 
-  if outcome.warning is some(warning) { Log.line("threeview: {system.unquoted_line(warning)}") }
+  if outcome.warning is some(warning) { complain(warning) }
+  if not outcome.refusals.is_empty() { return 2 }
   if outcome.found_fault { 1 } else { 0 }
 }

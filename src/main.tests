@@ -556,3 +556,118 @@ test "--puzzle is refused with --given, and on a worksheet" with scenarios {
     expect run_command("worksheet step --puzzle").exit_code == 2
   })
 }
+
+const puzzle_results = """
+  Class results
+
+  File          Front  Top    Side   Hidden  Total  Result
+  same.solid    19/19  16/16  15/15  6/6     50/50  correct
+  loose.solid   19/19  16/16  15/15  6/6     50/50  in pieces
+  short.solid   -      -      -      -       -      refused
+  none.solid    0/19   0/16   0/15   0/6     0/50   not yet
+  absent.solid  -      -      -      -       -      refused
+
+  Correct: 1 of 3 marked.
+
+  """
+
+test "a class has a row for each file, and a refused file doesn't stop the others" with scenarios {
+  with_tool(() => {
+    write_file("key", joined)
+    write_file("same.solid", joined)
+    write_file("loose.solid", loose)
+    write_file("short.solid", "###\n###\n")
+    write_file("none.solid", "...\n...\n\n...\n...\n\n...\n...\n")
+    expect run_command(
+      "class key same.solid loose.solid short.solid none.solid absent.solid --puzzle"
+    )
+      == CommandResult {
+        exit_code: 2,
+        stdout: puzzle_results,
+        stderr: run_command("mark key short.solid --puzzle").stderr
+          + "threeview: absent.solid: no such file or folder\n",
+      }
+  })
+}
+
+const results_with_a_given_view = """
+  Class results
+
+  File     Front  Top  Side  Hidden  Total  Result
+  ./Zoë    8/8    -    7/7   0/0     15/15  correct
+  李小龙   8/8    -    7/7   0/0     15/15  correct
+  ./Zoë    8/8    -    7/7   0/0     15/15  correct
+  ././Zoë  8/8    -    7/7   0/0     15/15  correct
+
+  Correct: 4 of 4 marked.
+
+  """
+
+test "files keep their order and names, the columns line up, and a given view has no score"
+    with scenarios {
+  with_tool(() => {
+    write_file("Zoë", step_lines)
+    write_file("李小龙", step_lines.replace("top visible", "top hidden"))
+    expect run_command("class step ./Zoë 李小龙 ./Zoë ././Zoë --given top")
+      == CommandResult { stdout: results_with_a_given_view }
+  })
+}
+
+// Returns the score and the result that a file's row needs, from what `mark` says of it.
+fn row_ending(marked: CommandResult) -> Text {
+  if marked.exit_code == 2 { return "- refused" }
+  numbers = marked.stdout.lines()[2].words().filter_map(word => word.to_int())
+  result = if marked.stdout.contains(pieces_line) {
+    "in pieces"
+  } else {
+    ["correct", "not yet"][marked.exit_code]
+  }
+
+  "{numbers[0]}/{numbers[1]} {result}"
+}
+
+test "each row is what mark says of that file alone, and the exit code is the worst of mark's"
+    with scenarios {
+  set_time_limit(120s)
+  with_tool(() => {
+    files: List<(Text, Text)> = [
+      ("right", step_lines),
+      ("no_top", step_lines.replace("top visible", "side hidden")),
+      ("blank", ""),
+      ("apart", ".#\n\n#.\n"),
+      ("moved", ".#\n\n.#\n"),
+    ]
+    for (name, text) in files { write_file(name, text) }
+    write_file("binary", [u8(255)])
+
+    options = each("", " --given top", " --given side --given front", " --puzzle")
+    names = files.map(file => copy file.0) + ["step", "binary", "absent", "."]
+    alone = names.map(name => run_command("mark step {name}{options}"))
+    for first, one in alone {
+      for second, other in alone {
+        both = run_command("class step {names[first]} {names[second]}{options}")
+        expect both.exit_code == max(one.exit_code, other.exit_code)
+        expect both.stderr == one.stderr + other.stderr
+        expect both.stdout.lines()[3..5].map(row => row.words().list()[5..].join(" "))
+          == [row_ending(one), row_ending(other)]
+      }
+    }
+  })
+}
+
+test "a class isn't marked with a bad solid, no file or options that don't go together"
+    with scenarios {
+  with_tool(() => {
+    write_file("right", step_lines)
+    (arguments, reason) = each(
+      ("absent right", "absent: no such file"),
+      ("right right", "right:1: expected only #"),
+      ("step", "FILE"),
+      ("step right --svg", "--svg can't be used with class"),
+      ("step step --puzzle --given top", "--puzzle can't be used with --given"),
+      ("step right --given front --given top --given side", "--given leaves no view to draw"),
+    )
+    result = run_command("class {arguments}")
+    expect (result.exit_code, result.stdout) == (2, "") and result.stderr.contains(reason)
+  })
+}

@@ -1,0 +1,6 @@
+// A channel, whose floor is hidden from the side.
+###
+###
+
+#.#
+#.#

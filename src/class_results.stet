@@ -1,0 +1,46 @@
+// The report on a whole class, which has a row for each file.
+import unicode
+import ./drawing { View }
+import ./marking { Marks, Score, Verdict }
+
+// A file that was refused has no marks.
+pub data Paper { name: Text, marks: Marks? }
+
+pub fn Paper.verdict(self) -> Verdict? { @marks?.verdict() }
+
+table result_word(verdict: Verdict?) -> Str {
+  some(:correct)   => "correct"
+  some(:not_yet)   => "not yet"
+  some(:in_pieces) => "in pieces"
+  none             => "refused"
+}
+
+// Returns the scores for the front, the top, the side, the hidden lines and the total.
+fn Paper.scores(self, given: [View]) -> List<Score?> {
+  marks = @marks else return [none, none, none, none, none]
+  var scores = List<Score?>()
+  for view in View.all {
+    scores.push(if given.has(view) { none } else { marks.view_score(view) })
+  }
+
+  scores.push(marks.hidden_score())
+  scores.push(marks.score())
+  scores
+}
+
+pub fn as_text(papers: [Paper], given: [View]) -> Text {
+  var rows: List<List<Text>> = [["File", "Front", "Top", "Side", "Hidden", "Total", "Result"]]
+  for paper in papers {
+    var row: List<Text> = [paper.name]
+    for score in paper.scores(given) {
+      row.push(if score is some(it) { "{it.right}/{it.out_of}" } else { "-" })
+    }
+
+    row.push(result_word(paper.verdict()))
+    rows.push(row)
+  }
+
+  correct = papers.count(paper => paper.verdict() == :correct)
+  marked = papers.count(paper => paper.marks is not none)
+  "Class results\n\n{unicode.format_table(rows, [])}\nCorrect: {correct} of {marked} marked.\n"
+}
