@@ -10,6 +10,7 @@ Build it with `stet build -o tmp/threeview`, and then try:
     tmp/threeview ambiguity examples/ambiguous.solid
     tmp/threeview mark examples/ambiguous.solid examples/ambiguous.answer --puzzle
     tmp/threeview class examples/channel.solid examples/class/*.attempt
+    tmp/threeview class examples/ambiguous.solid examples/ambiguous.answer --puzzle --csv
 
 | Command | What it prints |
 |-|-|
@@ -19,7 +20,7 @@ Build it with `stet build -o tmp/threeview`, and then try:
 | `puzzle SOLID` | The three views, and empty layers to mark the cubes in. It warns you if a second answer is within three changes, or `--changes N`. |
 | `mark SOLID ATTEMPT` | A score, each line that's missing, extra or in the wrong style, and the correct views. Pass the worksheet's `--given`, so that those views aren't marked. |
 | `mark SOLID ANSWER --puzzle` | The same, for the views of a student's solid. It's correct if it's in one piece and has the puzzle's views, even if it isn't your solid. |
-| `class SOLID FILE...` | A table of a whole class's scores. Each file is marked as `mark` would with the same `--given` or `--puzzle`. |
+| `class SOLID FILE...` | A table of a whole class's scores. Each file is marked as `mark` would with the same `--given` or `--puzzle`. `--csv` prints only the table, for a gradebook, with two fields for each score. |
 | `ambiguity SOLID` | The nearest second solid, found by adding or removing up to three cubes, or `--changes N`. `--bare` prints just that solid, as a solid file. |
 
 Sheets are text, or with `--svg` a page to print, which adds a picture of the solid. `--first-angle` changes the layout from third angle.

@@ -1,4 +1,5 @@
 // The report on a whole class, which has a row for each file.
+import csv
 import unicode
 import ./drawing { View }
 import ./marking { Marks, Score, Verdict }
@@ -43,4 +44,25 @@ pub fn as_text(papers: [Paper], given: [View]) -> Text {
   correct = papers.count(paper => paper.verdict() == :correct)
   marked = papers.count(paper => paper.marks is not none)
   "Class results\n\n{unicode.format_table(rows, [])}\nCorrect: {correct} of {marked} marked.\n"
+}
+
+const csv_header =
+  "file,front,front_of,top,top_of,side,side_of,hidden,hidden_of,total,total_of,result"
+
+// Each score is two fields, since a spreadsheet takes 8/10 for a date.
+pub fn as_csv(papers: [Paper], given: [View]) -> Text {
+  // A writer for people would alter some names, which a gradebook has to match.
+  var writer = csv.Writer.for_programs(',', line_ending: :lf)
+  for paper in papers {
+    writer.write_cell(paper.name)
+    for score in paper.scores(given) {
+      writer.write_cell(score.map(it => "{it.right}") else "")
+      writer.write_cell(score.map(it => "{it.out_of}") else "")
+    }
+
+    writer.write_cell(result_word(paper.verdict()))
+    writer.end_row()
+  }
+
+  "{csv_header}\n{writer.take_text()}"
 }

@@ -32,7 +32,8 @@ type Command =
   | worksheet(solid: cli.File, Exercise)  // make an exercise in drawing the views
   | puzzle(solid: cli.File, Puzzle)  // make an exercise in finding the solid from its views
   | mark(solid: cli.File, attempt: cli.File, Marking)  // mark a student's lines or solid
-  | class(solid: cli.File, files: Files, Marking)  // mark many students' files, in one table
+  // mark many students' files, in one table
+  | class(solid: cli.File, files: Files, Marking, Report)
   | ambiguity(solid: cli.File, Search)  // look for a second solid with the same views
 
 fn Command.prints_input_file(self) -> Bool {
@@ -51,6 +52,10 @@ data Marking {
     not puzzle or given.is_empty(), "--puzzle can't be used with --given"
 
 fn leaves_a_view(given: [View]) -> Bool { not View.all.all(view => given.has(view)) }
+
+data Report {
+  csv: Bool,  // print only the table, for a gradebook
+}
 
 data Puzzle {
   changes: Changes = default_changes,  // warn of a second answer that differs by up to N cubes
@@ -120,7 +125,7 @@ fn Marking.mark_file(self, file: cli.File, views: Drawing, bounds: Bounds) -> Ma
   }
 }
 
-fn mark_class(solid: Solid, files: [cli.File], method: Marking) -> Outcome {
+fn mark_class(solid: Solid, files: [cli.File], method: Marking, report: Report) -> Outcome {
   views = projection.project(solid)
   var papers = List<Paper>(), refusals = List<Refusal>()
   for file in files {
@@ -133,7 +138,11 @@ fn mark_class(solid: Solid, files: [cli.File], method: Marking) -> Outcome {
   }
 
   Outcome {
-    output: class_results.as_text(papers, method.given),
+    output: if report.csv {
+      class_results.as_csv(papers, method.given)
+    } else {
+      class_results.as_text(papers, method.given)
+    },
     found_fault: papers.any(paper => paper.verdict() != :correct),
     refusals,
   }
@@ -183,7 +192,7 @@ fn run(options: Options) -> Outcome {
         found_fault: marks.verdict() != :correct,
       }
     }
-    :class(file, files, method) => mark_class(read_solid(file), files, method)
+    :class(file, files, method, report) => mark_class(read_solid(file), files, method, report)
     :ambiguity(file, search) => {
       solid = read_solid(file)
       second = ambiguity.second_solid(solid, search.changes)

@@ -1,5 +1,5 @@
 // These tests run the real main on a simulated machine.
-import server/scenarios { CommandResult, run_command, start_command, write_file }
+import server/scenarios { CommandResult, read_file, run_command, start_command, write_file }
 
 fn with_tool(scene: fn()) {
   scenarios.run(main, autostart: false, files: [("step", "##\n\n#.\n")], scene)
@@ -669,5 +669,37 @@ test "a class isn't marked with a bad solid, no file or options that don't go to
     )
     result = run_command("class {arguments}")
     expect (result.exit_code, result.stdout) == (2, "") and result.stderr.contains(reason)
+  })
+}
+
+const channel: [u8] = embed "../examples/channel.solid"
+const channel_attempts = embed "../examples/class/"
+
+fn write_channel_class() {
+  write_file("channel", channel)
+  for (name, bytes) in channel_attempts { write_file(name, bytes) }
+}
+
+const gradebook = """
+  file,front,front_of,top,top_of,side,side_of,hidden,hidden_of,total,total_of,result
+  "Lee, Di.attempt",12,12,,,9,10,1,2,21,22,not yet
+  slant.attempt,,,,,,,,,,,refused
+  ann.attempt,12,12,,,10,10,2,2,22,22,correct
+
+  """
+
+test "--csv prints only the table, with two fields for each score" with scenarios {
+  with_tool(() => {
+    write_channel_class()
+    write_file("Lee, Di.attempt", read_file("di.attempt") else panic("Di is in the class"))
+    write_file("slant.attempt", "front visible 0,0 1,1\n")
+    expect run_command(
+      "class channel 'Lee, Di.attempt' slant.attempt ann.attempt --given top --csv"
+    )
+      == CommandResult {
+        exit_code: 2,
+        stdout: gradebook,
+        stderr: "threeview: slant.attempt:1: 0,0 to 1,1 isn't a horizontal or vertical line\n",
+      }
   })
 }
