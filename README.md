@@ -20,7 +20,7 @@ Build it with `stet build -o tmp/threeview`, and then try:
 | `puzzle SOLID` | The three views, and empty layers to mark the cubes in. It warns you if a second answer is within three changes, or `--changes N`. |
 | `mark SOLID ATTEMPT` | A score, each line that's missing, extra or in the wrong style, and the correct views. Pass the worksheet's `--given`, so that those views aren't marked. |
 | `mark SOLID ANSWER --puzzle` | The same, for the views of a student's solid. It's correct if it's in one piece and has the puzzle's views, even if it isn't your solid. |
-| `class SOLID FILE...` | A table of a whole class's scores. Each file is marked as `mark` would with the same `--given` or `--puzzle`. `--csv` prints only the table, for a gradebook, with two fields for each score. |
+| `class SOLID FILE...` | A table of a whole class's scores, and its common mistakes. Each file is marked as `mark` would with the same `--given` or `--puzzle`. `--csv` prints only the table, for a gradebook, with two fields for each score. |
 | `ambiguity SOLID` | The nearest second solid, found by adding or removing up to three cubes, or `--changes N`. `--bare` prints just that solid, as a solid file. |
 
 Sheets are text, or with `--svg` a page to print, which adds a picture of the solid. `--first-angle` changes the layout from third angle.
@@ -32,7 +32,9 @@ Three changes take a second or two on a solid of 30 cubes each way. Each further
 ## A class's results
 Front, Top and Side are each view's own score, or `-` for a given view, and Total is `mark`'s. Hidden is the correct drawing's dashed units that the student has dashed, out of all of them in the marked views. Result is `correct`, `not yet`, `in pieces` or `refused`.
 
-A file that `mark` would refuse gets its message on standard error, and the others are still marked. `class` then exits with 2. The results are only text, so `--svg` is refused.
+Common mistakes follow the table: the lines where two or more files have the same mistake, with the most files first, and ten at most. Units join into one line only if the very same files have that mistake at each.
+
+A file that `mark` would refuse gets its message on standard error, and counts in neither the number marked nor the common mistakes. The others are still marked. `class` then exits with 2. The results are only text, so `--svg` is refused.
 
 ## The files
 A **solid** is its layers from the bottom up, with a blank line between them. Each is seen from above, so its last row is the front. `#` is a cube and `.` is a gap. The layers are all the same size, and the cubes are joined face to face in one piece. This is a step:

@@ -1,6 +1,7 @@
 // The report on a whole class, which has a row for each file.
 import csv
 import unicode
+import ./common_mistakes
 import ./drawing { View }
 import ./marking { Marks, Score, Verdict }
 
@@ -44,6 +45,22 @@ pub fn as_text(papers: [Paper], given: [View]) -> Text {
   correct = papers.count(paper => paper.verdict() == :correct)
   marked = papers.count(paper => paper.marks is not none)
   "Class results\n\n{unicode.format_table(rows, [])}\nCorrect: {correct} of {marked} marked.\n"
+    + list_common_mistakes(papers)
+}
+
+const max_listed = 10
+
+fn list_common_mistakes(papers: [Paper]) -> Text {
+  lines = common_mistakes.find(papers.filter_map(paper => paper.marks))
+  if lines.is_empty() { return "" }
+
+  var text = "\nCommon mistakes\n"
+  for line in lines.first_items(max_listed) {
+    text.add("{line.students.size} students: {line.kind.describe(line.stroke)}\n")
+  }
+
+  if lines.size > max_listed { text.add("And {lines.size - max_listed} more.\n") }
+  text
 }
 
 const csv_header =

@@ -703,3 +703,81 @@ test "--csv prints only the table, with two fields for each score" with scenario
       }
   })
 }
+
+const channel_results = """
+  Class results
+
+  File         Front  Top    Side   Hidden  Total  Result
+  ann.attempt  12/12  14/14  10/10  2/2     36/36  correct
+  bo.attempt   12/13  14/14  8/10   0/2     34/37  not yet
+  cy.attempt   12/13  12/14  8/10   0/2     32/37  not yet
+  di.attempt   12/12  12/14  9/10   1/2     33/36  not yet
+  ed.attempt   12/12  14/14  8/10   0/2     34/36  not yet
+
+  Correct: 1 of 5 marked.
+
+  Common mistakes
+  3 students: M  side 1,1 to 2,1: a hidden line is missing
+  2 students: X  front 0,1 to 1,1: there's no edge here
+  2 students: M  top 2,0 to 2,2: a visible line is missing
+  2 students: M  side 0,1 to 1,1: a hidden line is missing
+
+  """
+
+test "lists the common mistakes of the class in README.md's example" with scenarios {
+  with_tool(() => {
+    write_channel_class()
+    expect run_command("class channel ann.attempt bo.attempt cy.attempt di.attempt ed.attempt")
+      == CommandResult { exit_code: 1, stdout: channel_results }
+  })
+}
+
+const blank_results = """
+  Class results
+
+  File       Front  Top  Side  Hidden  Total  Result
+  a.attempt  0/8    -    0/7   0/0     0/15   not yet
+  b.attempt  0/8    -    0/7   0/0     0/15   not yet
+
+  Correct: 0 of 2 marked.
+
+  Common mistakes
+  2 students: M  front 0,0 to 2,0: a visible line is missing
+  2 students: M  front 1,1 to 2,1: a visible line is missing
+  2 students: M  front 0,2 to 1,2: a visible line is missing
+  2 students: M  front 0,0 to 0,2: a visible line is missing
+  2 students: M  front 1,1 to 1,2: a visible line is missing
+  2 students: M  front 2,0 to 2,1: a visible line is missing
+  2 students: M  side 0,0 to 1,0: a visible line is missing
+  2 students: M  side 0,1 to 1,1: a visible line is missing
+  2 students: M  side 0,2 to 1,2: a visible line is missing
+  2 students: M  side 0,0 to 0,2: a visible line is missing
+  And 1 more.
+
+  """
+
+test "only ten common mistakes are listed" with scenarios {
+  with_tool(() => {
+    write_file("a.attempt", "")
+    write_file("b.attempt", "// blank\n")
+    expect run_command("class step a.attempt b.attempt --given top")
+      == CommandResult { exit_code: 1, stdout: blank_results }
+
+    write_file("a.attempt", "side visible 0,0 0,2\n")
+    expect run_command("class step a.attempt b.attempt --given top").stdout
+      .ends_with("2 students: M  side 1,0 to 1,2: a visible line is missing\n")
+  })
+}
+
+test "a refused file has no part in the common mistakes" with scenarios {
+  with_tool(() => {
+    write_file("blank", "")
+    write_file("slant", "front visible 0,0 1,1\n")
+    expect run_command("class step slant blank slant absent").stdout
+      .ends_with("refused\n\nCorrect: 0 of 1 marked.\n")
+    expect run_command("class step slant slant").stdout
+      .ends_with("refused\n\nCorrect: 0 of 0 marked.\n")
+    expect run_command("class step blank slant blank").stdout
+      .contains("Common mistakes\n2 students: M  front 0,0 to 2,0")
+  })
+}

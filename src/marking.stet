@@ -11,6 +11,11 @@ pub table Mistake   | letter: Str | wording: Str {
   extra             | "X"         | "there's no edge here"
 }
 
+pub fn Mistake.describe(self, stroke: Stroke) -> Text {
+  (from, to) = stroke.ends()
+  "{@letter}  {stroke.view.name} {from} to {to}: {@wording}"
+}
+
 pub table mistake(expected: Style?, drawn: Style?) -> Mistake? {
   some(:visible) | none           => :missing_visible
   some(:hidden)  | none           => :missing_hidden

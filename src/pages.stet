@@ -65,11 +65,7 @@ pub fn corrections(solid: Solid, marks: Marks) -> Sheet {
 
   var blocks: List<Block> = [:paragraph(summary)]
   if not marks.mistakes.is_empty() {
-    lines = marking.corrections(marks.mistakes).map(((stroke, mistake)) => {
-      (from, to) = stroke.ends()
-      "{mistake.letter}  {stroke.view.name} {from} to {to}: {mistake.wording}"
-    })
-
+    lines = marking.corrections(marks.mistakes).map(((stroke, mistake)) => mistake.describe(stroke))
     blocks.push(:paragraph(lines.join("\n")))
     blocks.push(
       :paragraph("The correct views follow. M is missing, S is the wrong style and X is extra.")
