@@ -218,7 +218,8 @@ fn main() -> u8 {
 
   for refused in outcome.refusals { complain(refused.message) }
 
-  io.with_stdout(add => add(outcome.output)) catch e {
+  // A file's name in the output needn't be UTF-8.
+  io.with_stdout(add => add(system.raw_name_bytes(outcome.output))) catch e {
     return io.report(3, "threeview: the output is incomplete: {e}")
   }
 

@@ -29,6 +29,26 @@ echo 'top hidden 0,7 32,7' >> attempt
 expect_exit 1 mark block attempt
 grep -qx "X  top 0,7 to 32,7: there's no edge here" out
 
+# A class of 300, in which everyone has drawn that extra line.
+for student in $(seq 300); do cp attempt "paper$student"; done
+expect_exit 1 class block paper*
+[ "$(grep -c ' 120/120  120/152  120/120  0/0     360/392  not yet$' out)" -eq 300 ]
+[ "$(tail -n 1 out)" = "300 students: X  top 0,7 to 32,7: there's no edge here" ]
+
+# As a puzzle, answered by a third of them with the block, and by the rest with its slices.
+sed 's/##/#./g' block > slices
+for student in $(seq 100); do cp block "paper$student"; done
+for student in $(seq 101 300); do cp slices "paper$student"; done
+expect_exit 1 class block paper* --puzzle
+grep -qx 'Correct: 100 of 300 marked.' out
+[ "$(grep -c 'in pieces$' out)" -eq 200 ]
+[ "$(grep -c '^200 students: ' out)" -eq 10 ]
+
+# A gradebook gets a name's own bytes, even if they aren't UTF-8.
+name=$(printf 'Zo\353')
+expect_exit 2 class block "$name" --csv
+[ "$(tail -n 1 out)" = "$name,,,,,,,,,,,refused" ]
+
 expect_exit 0 ambiguity block
 grep -qx 'No second solid found' out
 
