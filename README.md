@@ -56,21 +56,27 @@ All three are UTF-8 text whose lines end with LF or CR LF, and in which `//` sta
 
 ## How far you can trust it
 **Proved,** for every solid and every drawing. src/edges.stet and src/shape.stet define the words.
-- **A solid file** that's accepted has all its rows indented alike, and no comment's line between two rows of one layer.
+- **A solid file or an answer** that's accepted has all its rows indented alike, and no comment's line between two rows of one layer.
 - **The solid.** The cubes that were read keep their shape, and are moved to touch all six sides of their bounds. A solid that's accepted is in one piece.
 - **The views** have a line exactly where the solid has an edge, so there's none between cubes that form one flat face. The line is solid if any edge there is visible, and otherwise dashed.
 - **Whole lines.** The lines that a view's units are joined into cover exactly those units, in their styles. No two of one style overlap or meet end to end. The text for `lines` has one row for each line, and nothing else.
 - **A student's drawing** depends only on what its lines cover, so a line counts the same whole or in parts, and in any order. A visible line overrides a hidden one there too.
 - **Marking.** In the views that are marked, a unit of line is a mistake exactly if it differs from the correct drawing, and the corrections cover each such unit once and no other. The score is the units that are right, out of the correct drawing's and the extra ones. It's full exactly when there's no mistake.
+- **A puzzle's answer** is correct exactly when it's in one piece and has the puzzle's three views, whether or not it's your solid. Its mistakes are those of an attempt with its lines.
+- **A file's scores** for the three views add up to its total, and a given view adds nothing. Hidden counts the correct drawing's dashed units in the marked views, and those of them that the student dashed.
+- **A common mistake's** count is the number of marked files that have that mistake, at every unit of its line. A unit is found exactly if two or more have the same mistake there. Units are joined exactly when they run end to end with the same mistake in the very same files, and the most files come first.
 - **A second solid** has the same three views, is in one piece, and differs by at least one cube and no more than you allowed. That's also checked on every call.
 - **The search misses nothing.** If any such solid exists, within the first one's bounds or not, then one is found, and none is nearer.
 - **A puzzle** has a warning exactly when `ambiguity` finds a second solid within the same number of changes.
 
-The proofs are about calls that finish, and say nothing of how long they take. The one about a solid file starts once each of its lines has been cut into an indent, a row and a comment. The others start once a file's text has been turned into cubes or lines. They all stop before anything is worded or drawn.
+The proofs are about calls that finish, and say nothing of how long they take. The one about a solid file or an answer starts once each of its lines has been cut into an indent, a row and a comment. The others start once a file's text has been turned into cubes or lines. They all stop before anything is worded or drawn.
 
 **Only tested:**
 - Turning the files' text into cubes and lines, and that a good file is accepted.
 - That each command passes on the right solid, views and limit, its exit code, and that a puzzle's warning is printed.
+- That an answer of the wrong size is refused, and that its cubes stay where they were put.
+- That each row of `class` has the score and verdict that `mark` gives that file alone, and that a refused file isn't counted. Both commands mark a file with the same function.
+- The class's table and CSV, the order of common mistakes that tie, and stopping at ten.
 - The kind that's named for each mistake, and the wording of a row of `lines`.
 - The sheets, as text and as SVG. Tests read the views, the layers, the score and the corrections back from what's printed.
 - The picture of the solid, which is compared with what rays to the eye would show.

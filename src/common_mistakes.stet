@@ -1,15 +1,81 @@
 // Finds the mistakes that several students made in the same place.
-import ./drawing { Segment, Stroke }
+import ./drawing { Segment, Stroke, covers, run_together }
 import ./marking { Marks, Mistake }
 
 // `students` has the positions in the class of those who made it, from the first.
 pub data CommonMistake { stroke: Stroke, kind: Mistake, students: List<Int> }
 
+spec fn who_made(class: [Marks], unit: Segment, kind: Mistake) -> [Int] {
+  claim result.size == how_many_made(class, unit, kind)
+
+  last = class.last() else return []
+  earlier = who_made(class[..class.size - 1], unit, kind)
+  if last.mistakes.get(unit) == kind { earlier + [class.size - 1] } else { earlier }
+}
+
+spec fn how_many_made(class: [Marks], unit: Segment, kind: Mistake) -> Int {
+  class.count(marks => marks.mistakes.get(unit) == kind)
+}
+
 // Returns them with the most students first, and ties in the order of `marking.corrections`.
 pub fn find(class: [Marks]) -> List<CommonMistake> {
+  // A line's count is right at every one of its units, and it's the same students at each.
+  claim every line in result {
+    every unit: Segment {
+      if covers(line.stroke, unit) {
+        line.students.size == how_many_made(class, unit, line.kind)
+          and line.students == who_made(class, unit, line.kind)
+      }
+    }
+  }
+
+  claim every unit: Segment {
+    every kind: Mistake {
+      (how_many_made(class, unit, kind) >= 2) == is_listed(result, unit, kind)
+    }
+  }
+
+  // No unit is listed twice, and no line is cut in two.
+  claim are_whole(result)
+
+  claim every at in 1..result.size { result[at - 1].students.size >= result[at].students.size }
+
   var lines = List<CommonMistake>()
-  for (kind, students), units in group_units(students_by_mistake(class)) {
+  made = students_by_mistake(class)
+  groups = group_units(made)
+  prove every key: (Mistake, List<Int>) {
+    every unit: Segment {
+      (groups.get(key) is some(units) and units.has(unit))
+        == (key.1.size >= 2 and who_made(class, unit, key.0) == key.1)
+    }
+  }
+
+  for (kind, students), units in groups {
+    invariant every line in lines {
+      not _rest.has((line.kind, line.students))
+        and line.students.size >= 2
+        and every unit: Segment {
+          if covers(line.stroke, unit) { line.students == who_made(class, unit, line.kind) }
+        }
+    }
+
+    invariant every key, done in groups {
+      _rest.has(key) or every unit in done { is_listed(lines, unit, key.0) }
+    }
+
+    invariant are_whole(lines)
+
     lines.append(drawing.join(units.keys()).map(stroke => CommonMistake { stroke, kind, students }))
+  }
+
+  prove every unit: Segment {
+    every kind: Mistake {
+      if made.get((unit, kind)) is some(students) and students.size >= 2 {
+        groups.get((kind, students)) is some(units)
+          and units.has(unit)
+          and is_listed(lines, unit, kind)
+      }
+    }
   }
 
   lines.sorted_by(
@@ -24,10 +90,51 @@ pub fn find(class: [Marks]) -> List<CommonMistake> {
   )
 }
 
+spec fn is_listed(lines: [CommonMistake], unit: Segment, kind: Mistake) -> Bool {
+  any line in lines { line.kind == kind and covers(line.stroke, unit) }
+}
+
+spec fn are_whole(lines: [CommonMistake]) -> Bool {
+  every later in 0..lines.size {
+    every earlier in 0..later {
+      lines[earlier].kind != lines[later].kind
+        or lines[earlier].students != lines[later].students
+        or not run_together(lines[earlier].stroke, lines[later].stroke)
+    }
+  }
+}
+
 fn students_by_mistake(class: [Marks]) -> Map<(Segment, Mistake), List<Int>> {
+  claim every unit: Segment {
+    every kind: Mistake {
+      (result.get((unit, kind)) else []) == who_made(class, unit, kind)
+    }
+  }
+
   var students = Map<(Segment, Mistake), List<Int>>()
   for student, marks in class {
-    for unit, kind in marks.mistakes { students.get_or_insert((unit, kind), []).push(student) }
+    invariant every unit: Segment {
+      every kind: Mistake {
+        (students.get((unit, kind)) else []) == who_made(class[..student], unit, kind)
+      }
+    }
+
+    spec before = students
+    for unit, kind in marks.mistakes {
+      invariant every other: Segment {
+        every mistake: Mistake {
+          (students.get((other, mistake)) else [])
+            == (before.get((other, mistake)) else [])
+              + if marks.mistakes.get(other) == mistake and not _rest.has(other) {
+                [student]
+              } else {
+                []
+              }
+        }
+      }
+
+      students.get_or_insert((unit, kind), []).push(student)
+    }
   }
 
   students
@@ -38,8 +145,26 @@ fn students_by_mistake(class: [Marks]) -> Map<(Segment, Mistake), List<Int>> {
 fn group_units(
   made: Map<(Segment, Mistake), List<Int>>,
 ) -> Map<(Mistake, List<Int>), Set<Segment>> {
+  claim every key, _ in result { key.1.size >= 2 }
+  claim every key: (Mistake, List<Int>) {
+    every unit: Segment {
+      (result.get(key) is some(units) and units.has(unit))
+        == (key.1.size >= 2 and made.get((unit, key.0)) == key.1)
+    }
+  }
+
   var groups = Map<(Mistake, List<Int>), Set<Segment>>()
   for (unit, kind), students in made {
+    invariant every key, _ in groups { key.1.size >= 2 }
+    invariant every key: (Mistake, List<Int>) {
+      every other: Segment {
+        (groups.get(key) is some(units) and units.has(other))
+          == (key.1.size >= 2
+            and made.get((other, key.0)) == key.1
+            and not _rest.has((other, key.0)))
+      }
+    }
+
     if students.size >= 2 { groups.get_or_insert((kind, students), Set()).add(unit) }
   }
 

@@ -5,13 +5,14 @@ import system
 import ./ambiguity
 import ./class_results { Paper }
 import ./drawing { Drawing, View }
+import ./edges { have_same_views }
 import ./input
 import ./line_file
 import ./marking { Marks }
 import ./pages
 import ./plain_text
 import ./projection
-import ./shape { changes_between }
+import ./shape { changes_between, is_one_piece }
 import ./sheet { Layout, Sheet }
 import ./solid { Bounds, Solid }
 import ./solid_file
@@ -168,6 +169,15 @@ fn run(options: Options) -> Outcome {
           and (result.warning is not none) == result.found_fault
         :ambiguity(_, search) => result.found_fault == has_second_solid(solid, search.changes)
         else => true
+      }
+    }
+  }
+
+  // A puzzle's answer passes exactly when it's in one piece and has the puzzle's views.
+  claim if succeeds and options.command is :mark(_, _, method) and method.puzzle {
+    any read_solid(_) returned solid {
+      any read_answer(_, _) returned answer {
+        result.found_fault == not (is_one_piece(answer) and have_same_views(solid, answer))
       }
     }
   }

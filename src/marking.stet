@@ -1,6 +1,8 @@
 // Compares a student's lines with the right ones, a unit at a time.
 import ./drawing { Drawing, Segment, Stroke, Style, View, covers, run_together }
+import ./edges { true_line }
 import ./projection { project }
+import ./shape { is_one_piece }
 import ./solid { Solid }
 
 pub table Mistake   | letter: Str | wording: Str {
@@ -55,6 +57,15 @@ pub fn mark(expected: Drawing, attempt: Drawing, given: [View]) -> Marks {
       or result.mistakes.has(segment) == (attempt.style_at(segment) != expected.style_at(segment))
   }
 
+  claim every segment: Segment {
+    result.right.get(segment)
+      == if given.has(segment.view) or attempt.style_at(segment) != expected.style_at(segment) {
+        none
+      } else {
+        expected.style_at(segment)
+      }
+  }
+
   // The score is the units that are right, out of the correct drawing's and the extra ones.
   claim result.score().right == marked_units(expected, given)
     .count(unit => attempt.style_at(unit) == expected.style_at(unit))
@@ -72,7 +83,33 @@ pub fn mark(expected: Drawing, attempt: Drawing, given: [View]) -> Marks {
   segments.extend(attempt.styles.keys())
 
   var right = Map<Segment, Style>(), mistakes = Map<Segment, Mistake>()
-  for segment in segments {
+  units = segments.keys()
+  for at, segment in units {
+    invariant every unit: Segment {
+      mistakes.get(unit)
+        == if units[..at].has(unit) and not given.has(unit.view) {
+          mistake(expected.style_at(unit), attempt.style_at(unit))
+        } else {
+          none
+        }
+    }
+
+    invariant every unit: Segment {
+      right.get(unit)
+        == if units[..at].has(unit)
+            and not given.has(unit.view)
+            and attempt.style_at(unit) == expected.style_at(unit) {
+              expected.style_at(unit)
+            } else {
+              none
+            }
+    }
+
+    invariant right.size == units[..at].count(
+      unit => not given.has(unit.view) and attempt.style_at(unit) == expected.style_at(unit)
+    )
+    invariant right.size + mistakes.size == units[..at].count(unit => not given.has(unit.view))
+
     if given.has(segment.view) { continue }
     style = expected.style_at(segment)
     match mistake(style, attempt.style_at(segment)) {
@@ -81,15 +118,21 @@ pub fn mark(expected: Drawing, attempt: Drawing, given: [View]) -> Marks {
     }
   }
 
-  prove right.size == segments.keys()
-    .count(unit => not given.has(unit.view) and attempt.style_at(unit) == expected.style_at(unit))
-  prove right.size + mistakes.size == segments.keys().count(unit => not given.has(unit.view))
-  proof count_both_drawings(expected, attempt, given, segments.keys())
+  proof count_both_drawings(expected, attempt, given, units)
   Marks { right, mistakes }
 }
 
 // A puzzle may have several answers, so one is judged by its views and not by the teacher's cubes.
 pub fn mark_answer(expected: Drawing, answer: Solid) -> Marks {
+  claim (result.verdict() == :correct)
+    == (is_one_piece(answer)
+      and every segment: Segment { true_line(answer, segment) == expected.style_at(segment) })
+
+  claim (result.verdict() == :in_pieces) == not is_one_piece(answer)
+  claim every segment: Segment {
+    result.mistakes.get(segment) == mistake(expected.style_at(segment), true_line(answer, segment))
+  }
+
   Marks { ..mark(expected, project(answer), []), is_in_pieces: answer.loose_cube() is not none }
 }
 
@@ -147,6 +190,22 @@ proof fn same_size(one: [Segment], other: [Segment]) {
   pigeonhole(other, segment => segment, one)
 }
 
+proof fn same_count(
+  one: [Segment],
+  counts_in_one: fn(Segment) -> Bool,
+  other: [Segment],
+  counts_in_other: fn(Segment) -> Bool,
+) {
+  require one.all_distinct(segment => segment), other.all_distinct(segment => segment)
+  require every unit: Segment {
+    (one.has(unit) and counts_in_one(unit)) == (other.has(unit) and counts_in_other(unit))
+  }
+
+  claim one.count(counts_in_one) == other.count(counts_in_other)
+
+  same_size(one.filter(counts_in_one), other.filter(counts_in_other))
+}
+
 pub data Score { right: Int, out_of: Int }
 
 // Extra lines count against the student, so filling the grid doesn't pay.
@@ -159,11 +218,62 @@ pub fn Marks.view_score(self, view: View) -> Score {
   Score { right, out_of: right + @mistakes.count((unit, _) => unit.view == view) }
 }
 
+pub proof fn views_add_up(marks: Marks) {
+  claim marks.view_score(:front).right
+      + marks.view_score(:top).right
+      + marks.view_score(:side).right
+    == marks.score().right
+  claim marks.view_score(:front).out_of
+      + marks.view_score(:top).out_of
+      + marks.view_score(:side).out_of
+    == marks.score().out_of
+}
+
+// A class's table can leave out a given view, and its rows still add up.
+pub proof fn given_view_has_no_score(
+  expected: Drawing,
+  attempt: Drawing,
+  given: [View],
+  view: View,
+) {
+  require given.has(view)
+
+  claim mark(expected, attempt, given).view_score(view) == Score { right: 0, out_of: 0 }
+}
+
 // The correct drawing's dashed units that the student has dashed, out of all of them.
 pub fn Marks.hidden_score(self) -> Score {
-  right = @right.count((_, style) => style == :hidden)
-  missed = @mistakes.count((_, kind) => kind is :missing_hidden | :should_be_hidden)
+  right = @right.keys().count(unit => @right.get(unit) == :hidden)
+  missed =
+    @mistakes.keys().count(unit => @mistakes.get(unit) is some(:missing_hidden | :should_be_hidden))
   Score { right, out_of: right + missed }
+}
+
+pub proof fn hidden_score_counts_dashes(expected: Drawing, attempt: Drawing, given: [View]) {
+  claim {
+    dashed = marked_units(expected, given).filter(unit => expected.style_at(unit) == :hidden)
+    score = mark(expected, attempt, given).hidden_score()
+    score.right == dashed.count(unit => attempt.style_at(unit) == :hidden)
+      and score.out_of == dashed.size
+  }
+
+  marks = mark(expected, attempt, given)
+  dashed = marked_units(expected, given).filter(unit => expected.style_at(unit) == :hidden)
+  same_count(
+    marks.right.keys(),
+    unit => marks.right.get(unit) == :hidden,
+    dashed,
+    unit => attempt.style_at(unit) == :hidden,
+  )
+  same_count(
+    marks.mistakes.keys(),
+    unit => marks.mistakes.get(unit) is some(:missing_hidden | :should_be_hidden),
+    dashed,
+    unit => attempt.style_at(unit) != :hidden,
+  )
+  prove dashed.count(unit => attempt.style_at(unit) == :hidden)
+      + dashed.count(unit => attempt.style_at(unit) != :hidden)
+    == dashed.size
 }
 
 // Returns the mistakes view by view, joined into lines that are as long as they can be.

@@ -31,12 +31,13 @@ spec fn has_rows_in_line(lines: [Line]) -> Bool {
   }
 }
 
+spec fn keeps_the_limits(lines: [Line]) -> Bool {
+  has_rows_in_line(lines) and every at in 0..lines.size { not is_comment_in_layer(lines, at) }
+}
+
 pub fn parse(text: Str) -> Solid {
   claim if succeeds { is_tight(result) and is_one_piece(result) }
-  claim if succeeds {
-    lines = input.lines(text)
-    has_rows_in_line(lines) and every at in 0..lines.size { not is_comment_in_layer(lines, at) }
-  }
+  claim if succeeds { keeps_the_limits(input.lines(text)) }
 
   lines = input.lines(text)
   check_comments(lines)
@@ -64,10 +65,18 @@ pub fn parse(text: Str) -> Solid {
 // Reads a student's answer to a puzzle whose sheet has these bounds. Its cubes stay where they were
 // put, and there may be loose ones, or none.
 pub fn parse_answer(text: Str, bounds: Bounds) -> Solid {
+  claim if succeeds {
+    result.bounds == bounds and keeps_the_limits(input.lines(text))
+  }
+
   lines = input.lines(text)
   check_comments(lines)
   layers = split_layers(lines)
-  for layer in layers {
+  for z, layer in layers {
+    invariant every done in layers[..z] {
+      every row in done { row.indent == layers[0][0].indent }
+    }
+
     for row in layer { check_row(row, layers[0][0]) }
   }
 
@@ -167,6 +176,8 @@ fn check_shape(layer: Layer, first: Layer) {
 }
 
 fn check_row(row: Line, first: Line) {
+  claim if succeeds { row.indent == first.indent }
+
   if not row.content.bytes.all(symbol => symbol is '#' | '.') {
     fail row.invalid("expected only # for a cube and . for a gap")
   }
