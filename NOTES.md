@@ -1,5 +1,8 @@
 # Notes
 
+## Open question
+- Should `--csv` guard a file's name that starts with `=`, `+`, `-` or `@`? A spreadsheet may run it as a formula, which matters if students choose the names. For now it's written as given, as the ticket says, and passing it as `./NAME` or in a folder avoids that.
+
 ## Rules that must always hold
 1. Every edge of the solid is in each view that sees it from the side, and no line is drawn between cubes that form one flat face.
 2. An edge that I can see is solid, even if a hidden one lies behind it. A line is dashed only if all of its edges are hidden.
