@@ -82,7 +82,7 @@ data Outcome {
   output: Text,
   found_fault: Bool = false,
   warning: Text? = none,
-  refusals: List<Refusal> = [],  // the files that were left out of the output
+  refusals: List<Refusal> = [],  // why some of a class's files weren't marked
 }
 
 // An input that can't be used, with the message for the user.
