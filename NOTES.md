@@ -1,7 +1,7 @@
 # Notes
 
 ## Open question
-- Should `--csv` guard a file's name that starts with `=`, `+`, `-` or `@`? A spreadsheet may run it as a formula, which matters if students choose the names. For now it's written as given, as the ticket says, and passing it as `./NAME` or in a folder avoids that.
+- With `--anywhere`, where is the right place for a view that has mistakes? The ticket doesn't say. For now it's wherever the fewest units are wrong. The other reading puts the student's leftmost and lowest lines on the 0 lines, but then one line that overshoots to the left would turn most of a good view into corrections, against rule 4.
 
 ## Rules that must always hold
 1. Every edge of the solid is in each view that sees it from the side, and no line is drawn between cubes that form one flat face.
@@ -15,6 +15,8 @@
 9. My answer to a puzzle is correct exactly when it's in one piece and has the puzzle's three views, whether or not it's the teacher's solid.
 10. My row in the class's table has the score and verdict that `mark` gives my file alone, whatever the other files hold, and my views' scores add up to my total.
 11. A common mistake's count is exactly the number of marked files that have that mistake, at every unit of its line.
+12. With `--anywhere`, moving a whole view to another place on the grid changes neither my score nor my corrections.
+13. With `--anywhere`, my attempt is correct exactly when each marked view is the right one, wherever it sits.
 
 ## Other rules
 - A solid may have overhangs and sealed hollows.
@@ -22,7 +24,10 @@
 - The side view is from the right.
 - Where two cubes meet only along an edge, that edge is drawn.
 - A student's grid is square, and two units larger than the solid's longest side, so that it doesn't show a view's proportions.
-- A view is marked where it's drawn on that grid. The correct one has its left and bottom edges on the 0 lines.
+- Without `--anywhere`, a view is marked where it's drawn on that grid. The correct one has its left and bottom edges on the 0 lines.
+- With `--anywhere`, if several places leave equally few units wrong, a view is marked from the one that's nearest to its own bottom left corner, counting across plus up. After that it's the leftmost, and then the lowest.
+- The point that a view is marked from may be off the grid, such as `-1,0` if the view's left part is missing.
+- If a slid view has an extra line off the grid, the corrections' grids all grow, and stay square, to show it.
 - A line's parts end on points of that grid, and an attempt with any other point, such as `0.5,0`, is refused.
 - An attempt is refused, and not marked, if a line is slanted or has no length. Its words can be in capitals.
 - If a student draws a line both solid and dashed, it counts as solid. Drawing a line twice changes nothing.
@@ -39,3 +44,4 @@
 - Common mistakes of one view and count are in this order: missing visible, missing hidden, should be solid, should be dashed, extra. Then horizontals go from the bottom up, and verticals from left to right.
 - The class's table lines up by width on a terminal. It shows a control character in a file's name, such as a line break, as U+FFFD, and leaves out invisible direction marks.
 - `-` or an empty argument in place of a FILE is a mistake in the command line, so `class` marks nothing.
+- `--csv` writes `./` before a name that starts with `=`, `+`, `-` or `@`, even if the file was refused. The text table and the messages have the name as it was given.
