@@ -36,6 +36,8 @@ Common mistakes follow the table: the lines where two or more files have the sam
 
 A file that `mark` would refuse gets its message on standard error, and counts in neither the number marked nor the common mistakes. The others are still marked. `class` then exits with 2. The results are only text, so `--svg` is refused.
 
+With `--csv`, a name that starts with `=`, `+`, `-` or `@` is written with `./` before it, so that a spreadsheet doesn't run it as a formula.
+
 ## The files
 A **solid** is its layers from the bottom up, with a blank line between them. Each is seen from above, so its last row is the front. `#` is a cube and `.` is a gap. The layers are all the same size, and the cubes are joined face to face in one piece. This is a step:
 

@@ -66,12 +66,17 @@ fn list_common_mistakes(papers: [Paper]) -> Text {
 const csv_header =
   "file,front,front_of,top,top_of,side,side_of,hidden,hidden_of,total,total_of,result"
 
+// A spreadsheet would run some names as formulas. With `./` before it, one still names its file.
+fn spreadsheet_name(name: Str) -> Text {
+  if name.get(0) is some('=' | '+' | '-' | '@') { "./{name}" } else { name }
+}
+
 // Each score is two fields, since a spreadsheet takes 8/10 for a date.
 pub fn as_csv(papers: [Paper], given: [View]) -> Text {
   // A writer for people would alter some names, which a gradebook has to match.
   var writer = csv.Writer.for_programs(',', line_ending: :lf)
   for paper in papers {
-    writer.write_cell(paper.name)
+    writer.write_cell(spreadsheet_name(paper.name))
     for score in paper.scores(given) {
       writer.write_cell(score.map(it => "{it.right}") else "")
       writer.write_cell(score.map(it => "{it.out_of}") else "")

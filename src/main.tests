@@ -1,5 +1,6 @@
 // These tests run the real main on a simulated machine.
 import server/scenarios { CommandResult, read_file, run_command, start_command, write_file }
+import ./samples { moved }
 
 fn with_tool(scene: fn()) {
   scenarios.run(main, autostart: false, files: [("step", "##\n\n#.\n")], scene)
@@ -701,6 +702,25 @@ test "--csv prints only the table, with two fields for each score" with scenario
         stdout: gradebook,
         stderr: "threeview: slant.attempt:1: 0,0 to 1,1 isn't a horizontal or vertical line\n",
       }
+  })
+}
+
+const guarded_gradebook = """
+  file,front,front_of,top,top_of,side,side_of,hidden,hidden_of,total,total_of,result
+  ./=1+1,8,8,7,7,7,7,0,0,22,22,correct
+  "./@bo, jr",8,8,7,7,7,7,0,0,22,22,correct
+  cy-1.attempt,0,16,7,7,7,7,0,0,14,30,not yet
+
+  """
+
+test "only --csv guards a name that a spreadsheet would run" with scenarios {
+  with_tool(() => {
+    for name in ["=1+1", "@bo, jr", "-di"] { write_file(name, step_lines) }
+    write_file("cy-1.attempt", moved(step_lines, "front", 1, 2))
+    expect run_command("class step =1+1 '@bo, jr' cy-1.attempt --csv")
+      == CommandResult { exit_code: 1, stdout: guarded_gradebook }
+    expect run_command("class step --csv -- -di").stdout.contains("\n./-di,8,8,")
+    expect run_command("class step =1+1").stdout.contains("\n=1+1  8/8")
   })
 }
 

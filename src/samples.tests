@@ -1,4 +1,4 @@
-// Solids for the other tests. They needn't be in one piece.
+// Solids and attempts for the other tests. The solids needn't be in one piece.
 import random
 import ./solid { Bounds, Cube, Solid }
 
@@ -20,4 +20,19 @@ pub fn random_solid(seed: u32) -> Solid {
   var cubes = bounds.places().filter(_ => rng.chance(density))
   cubes.push_unique(Cube { x: 0, y: 0, z: 0 })
   Solid.of(cubes)
+}
+
+// Returns an attempt's text with the points of one view moved to the right and up.
+pub fn moved(attempt: Str, view: Str, right: Int, up: Int) -> Text {
+  var text = ""
+  for line in attempt.lines() {
+    words = line.words().map(word => {
+      [x, y] = word.split(',').filter_map(number => number.to_int()) else return "{word}"
+      if line.starts_with(view) { "{x + right},{y + up}" } else { "{word}" }
+    })
+
+    text.add("{words.join(" ")}\n")
+  }
+
+  text
 }
