@@ -70,11 +70,7 @@ pub fn corrections(solid: Solid, marks: Marks) -> Sheet {
     blocks.push(
       :paragraph("The correct views follow. M is missing, S is the wrong style and X is extra.")
     )
-    blocks.push(:views(ViewsFigure {
-      grid: sheet.student_grid(solid.bounds),
-      drawing: project(solid),
-      mistakes: marks.mistakes,
-    }))
+    blocks.push(:views(sheet.marked_views(solid.bounds, project(solid), marks.mistakes)))
   }
 
   Sheet { title: "Corrections", blocks }

@@ -92,11 +92,11 @@ fn view_panel(figure: ViewsFigure, view: View) -> Panel {
   extent = projection.extent(figure.grid, view)
 
   // This is the same for every view, so that the top lines up with the front.
-  margin = "{max(figure.grid.height, figure.grid.depth)}".size + 1
+  margin = max("{max(figure.grid.height, figure.grid.depth)}".size, "{figure.lowest}".size) + 1
   var panel: Panel = [" ".repeat(margin) + sheet.view_title(view)]
-  for y in reverse 0..=extent.up {
+  for y in reverse figure.lowest..=extent.up {
     var on_line = "{y} ".pad_start(margin), below = " ".repeat(margin)
-    for x in 0..=extent.across {
+    for x in figure.lowest..=extent.across {
       on_line.add(point_symbol(figure, view, x, y))
       on_line.add(segment_symbol(figure, Segment {
         view,
@@ -116,10 +116,11 @@ fn view_panel(figure: ViewsFigure, view: View) -> Panel {
     }
 
     panel.push(on_line.trim_end())
-    if y > 0 { panel.push(below.trim_end()) }
+    if y > figure.lowest { panel.push(below.trim_end()) }
   }
 
-  numbers = List.filled_by(extent.across + 1, x => "{x}".pad_end(4)).join("")
+  var numbers = ""
+  for x in figure.lowest..=extent.across { numbers.add("{x}".pad_end(4)) }
   panel + [" ".repeat(margin) + numbers.trim_end()]
 }
 

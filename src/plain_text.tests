@@ -1,3 +1,4 @@
+import ./marking
 import ./pages
 import ./solid_file
 
@@ -48,4 +49,38 @@ test "the top lines up with the front when only one has numbers of two digits" {
   text = drawn("#\n\n".repeat(10), :third_angle)
   expect text.contains("\n 1 +---+\n") and text.contains("\n10 +---+    10 +---+\n")
   expect text.lines().all(row => row.size <= page_width)
+}
+
+// Returns the corrections for a cube whose front view has these units too.
+fn with_extra_units(units: [(Direction, Int, Int)]) -> Text {
+  cube = solid_file.parse("#")
+  var attempt = projection.project(cube)
+  for (direction, level, start) in units {
+    attempt.add(Segment { view: :front, direction, level, start }, :visible)
+  }
+
+  render(pages.corrections(cube, marking.mark(projection.project(cube), attempt, [])), :third_angle)
+}
+
+const grown_grids = """
+     Front                       Right side
+   4 .   .   .   .   .   .     4 .   .   .   .   .   .
+                 X
+   3 .   .   .   .   .   .     3 .   .   .   .   .   .
+
+   2 .   .   .   .   .   .     2 .   .   .   .   .   .
+
+   1 . X +---+   .   .   .     1 .   +---+   .   .   .
+         |   |                       |   |
+   0 .   +---+   .   .   .     0 .   +---+   .   .   .
+
+  -1 .   .   .   .   .   .    -1 .   .   .   .   .   .
+     -1  0   1   2   3   4       -1  0   1   2   3   4
+  """
+
+test "the grids grow to show a mistake that's off the student's grid" {
+  expect with_extra_units([(:horizontal, 1, -1), (:vertical, 2, 3)]).contains(grown_grids)
+
+  unit = (each(Direction.all), each(-10, -1, 0, 3, 4), each(-10, -1, 2, 3))
+  expect with_extra_units([unit]).cut_text("  Top\n").1?.count("X") == 1
 }

@@ -11,7 +11,12 @@ pub type Block = paragraph(Text) | solid(SolidFigure) | views(ViewsFigure)
 pub data SolidFigure { solid: Solid, original: Solid? = none }
 
 // Each view is drawn on the side of `grid` that it faces.
-pub data ViewsFigure { grid: Bounds, drawing: Drawing, mistakes: Map<Segment, Mistake> = Map() }
+pub data ViewsFigure {
+  grid: Bounds,
+  drawing: Drawing,
+  mistakes: Map<Segment, Mistake> = Map(),
+  lowest: Int = 0,  // the number of each grid's first line, both across and up
+}
 
 // A student draws every view on a square grid of this size. It has room to spare, so that it
 // doesn't give away the answer, and so that a view that's too large can still be marked.
@@ -20,6 +25,21 @@ pub fn grid_size(bounds: Bounds) -> Size { max(bounds.width, max(bounds.depth, b
 pub fn student_grid(bounds: Bounds) -> Bounds {
   size = grid_size(bounds)
   Bounds { width: size, depth: size, height: size }
+}
+
+// The grid is the student's, grown to hold any extra line that was slid off it with its view.
+pub fn marked_views(
+  bounds: Bounds,
+  drawing: Drawing,
+  mistakes: Map<Segment, Mistake>,
+) -> ViewsFigure {
+  var lowest = 0, size: Size = grid_size(bounds)
+  for unit, _ in mistakes {
+    lowest = min(lowest, min(unit.level, unit.start))
+    size = max(size, max(unit.level, unit.start + 1))
+  }
+
+  ViewsFigure { grid: Bounds { width: size, depth: size, height: size }, drawing, mistakes, lowest }
 }
 
 pub type Place = cube | gap | added | removed

@@ -91,27 +91,27 @@ fn views(figure: ViewsFigure, layout: Layout) -> Graphic {
 }
 
 // A view's grid, which has room for its numbers at the left and the bottom.
-data Grid { across: Int, up: Int }
+data Grid { lowest: Int, across: Int, up: Int }
 
 fn Grid.pixel(self, point: Point) -> Pixel {
-  Pixel { x: 24 + point.x * unit, y: 10 + (@up - point.y) * unit }
+  Pixel { x: 24 + (point.x - @lowest) * unit, y: 10 + (@up - point.y) * unit }
 }
 
 fn Grid.graphic(self) -> Graphic {
   var shapes = List<Html>()
-  for x in 0..=@across {
-    foot = @pixel(Point { x, y: 0 })
+  for x in @lowest..=@across {
+    foot = @pixel(Point { x, y: @lowest })
     shapes.push(graphic.line(foot, @pixel(Point { x, y: @up }), grid_color, 1))
     shapes.push(graphic.label("{x}", Pixel { ..foot, y: foot.y + 18 }, number_color))
   }
 
-  for y in 0..=@up {
-    left = @pixel(Point { x: 0, y })
+  for y in @lowest..=@up {
+    left = @pixel(Point { x: @lowest, y })
     shapes.push(graphic.line(left, @pixel(Point { x: @across, y }), grid_color, 1))
     shapes.push(graphic.label("{y}", Pixel { x: left.x - 15, y: left.y + 4 }, number_color))
   }
 
-  corner = @pixel(Point { x: @across, y: 0 })
+  corner = @pixel(Point { x: @across, y: @lowest })
   Graphic { width: corner.x + 10, height: corner.y + 22, shapes }
 }
 
@@ -123,7 +123,7 @@ table highlight(mistake: Mistake) -> Str {
 
 fn view_graphic(figure: ViewsFigure, view: View) -> Graphic {
   extent = projection.extent(figure.grid, view)
-  grid = Grid { across: extent.across, up: extent.up }
+  grid = Grid { lowest: figure.lowest, across: extent.across, up: extent.up }
   var piece = grid.graphic()
   for (stroke, mistake) in marking.corrections(figure.mistakes) {
     if stroke.view != view { continue }
