@@ -12,6 +12,14 @@ pub data Point { x: Int, y: Int }
 // end. If it's vertical, `level` is its x and `start` is the y of its lower end.
 pub data Segment { view: View, direction: Direction, level: Int, start: Int }
 
+// Returns its left or lower end.
+pub fn Segment.first_point(self) -> Point {
+  match @direction {
+    :horizontal => Point { x: @start, y: @level }
+    :vertical => Point { x: @level, y: @start }
+  }
+}
+
 // A straight line of any length, which runs from `start` to `end` as a segment does.
 pub data Stroke { view: View, direction: Direction, level: Int, start: Int, end: Int }
   where start < end

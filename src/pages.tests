@@ -1,10 +1,9 @@
 // These tests read a printed sheet back, as a student would, to cover the way from the proved
 // drawings and marks to the page.
-import random
 import ./drawing { Direction, Drawing, Segment, Style }
 import ./line_file
 import ./plain_text
-import ./samples { random_solid }
+import ./samples { random_solid, spoiled }
 
 fn printed(page: Sheet) -> Text { plain_text.render(page, :third_angle) }
 
@@ -57,29 +56,6 @@ test "every sheet's views read back as the solid's" (seed: u32, given: View) {
   expect read_views(printed(puzzle(solid))) == expected
   expect read_views(printed(worksheet(solid, [given])))
     == expected.filter((unit, _) => unit.view == given)
-}
-
-// Returns the correct views with some units left out, restyled or added, anywhere on the grid.
-fn spoiled(solid: Solid, seed: u32) -> Drawing {
-  var rng = random.new(seed), attempt = Drawing.new()
-  size = sheet.grid_size(solid.bounds)
-  slip_rate = [0.0, 0.01, 0.1, 0.9][rng.below(4)]
-  for view in View.all {
-    for direction in Direction.all {
-      for at in 0..size * (size + 1) {
-        unit = Segment { view, direction, level: at / size, start: at % size }
-        drawn = if rng.chance(slip_rate) {
-          Style.all.get(rng.below(3))
-        } else {
-          projection.line_at(solid, unit)
-        }
-
-        if drawn is some(style) { attempt.add(unit, style) }
-      }
-    }
-  }
-
-  attempt
 }
 
 table correction_for(correct: Style?, drawn: Style?) -> (Str, Str) {

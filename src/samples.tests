@@ -1,5 +1,8 @@
 // Solids and attempts for the other tests. The solids needn't be in one piece.
 import random
+import ./drawing { Direction, Drawing, Segment, Style, View }
+import ./projection
+import ./sheet
 import ./solid { Bounds, Cube, Solid }
 
 // Each bit of the number says whether one place has a cube.
@@ -20,6 +23,29 @@ pub fn random_solid(seed: u32) -> Solid {
   var cubes = bounds.places().filter(_ => rng.chance(density))
   cubes.push_unique(Cube { x: 0, y: 0, z: 0 })
   Solid.of(cubes)
+}
+
+// Returns the correct views with some units left out, restyled or added, anywhere on the grid.
+pub fn spoiled(solid: Solid, seed: u32) -> Drawing {
+  var rng = random.new(seed), attempt = Drawing.new()
+  size = sheet.grid_size(solid.bounds)
+  slip_rate = [0.0, 0.01, 0.1, 0.9][rng.below(4)]
+  for view in View.all {
+    for direction in Direction.all {
+      for at in 0..size * (size + 1) {
+        unit = Segment { view, direction, level: at / size, start: at % size }
+        drawn = if rng.chance(slip_rate) {
+          Style.all.get(rng.below(3))
+        } else {
+          projection.line_at(solid, unit)
+        }
+
+        if drawn is some(style) { attempt.add(unit, style) }
+      }
+    }
+  }
+
+  attempt
 }
 
 // Returns an attempt's text with the points of one view moved to the right and up.
