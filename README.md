@@ -7,6 +7,7 @@ Build it with `stet build -o tmp/threeview`, and then try:
     tmp/threeview views examples/bracket.solid
     tmp/threeview worksheet examples/bracket.solid --given top --svg > tmp/worksheet.svg
     tmp/threeview mark examples/bracket.solid examples/bracket.attempt
+    tmp/threeview mark examples/bracket.solid examples/bracket.attempt --anywhere
     tmp/threeview ambiguity examples/ambiguous.solid
     tmp/threeview mark examples/ambiguous.solid examples/ambiguous.answer --puzzle
     tmp/threeview class examples/channel.solid examples/class/*.attempt
@@ -19,8 +20,9 @@ Build it with `stet build -o tmp/threeview`, and then try:
 | `worksheet SOLID` | The solid, and grids to draw its views on. `--given front`, `top` or `side` draws that view for the student, and can be used twice. |
 | `puzzle SOLID` | The three views, and empty layers to mark the cubes in. It warns you if a second answer is within three changes, or `--changes N`. |
 | `mark SOLID ATTEMPT` | A score, each line that's missing, extra or in the wrong style, and the correct views. Pass the worksheet's `--given`, so that those views aren't marked. |
+| `mark SOLID ATTEMPT --anywhere` | The same, with each view marked wherever it's drawn on the grid. |
 | `mark SOLID ANSWER --puzzle` | The same, for the views of a student's solid. It's correct if it's in one piece and has the puzzle's views, even if it isn't your solid. |
-| `class SOLID FILE...` | A table of a whole class's scores, and its common mistakes. Each file is marked as `mark` would with the same `--given` or `--puzzle`. `--csv` prints only the table, for a gradebook, with two fields for each score. |
+| `class SOLID FILE...` | A table of a whole class's scores, and its common mistakes. Each file is marked as `mark` would with the same `--given`, `--anywhere` or `--puzzle`. `--csv` prints only the table, for a gradebook, with two fields for each score. |
 | `ambiguity SOLID` | The nearest second solid, found by adding or removing up to three cubes, or `--changes N`. `--bare` prints just that solid, as a solid file. |
 
 Sheets are text, or with `--svg` a page to print, which adds a picture of the solid. `--first-angle` changes the layout from third angle.
@@ -28,6 +30,13 @@ Sheets are text, or with `--svg` a page to print, which adds a picture of the so
 The exit code is 1 if an attempt or an answer isn't correct or a second solid is found, 2 for bad input, 3 if the output couldn't be written, 141 if its reader closed the pipe, and otherwise 0.
 
 Three changes take a second or two on a solid of 30 cubes each way. Each further change multiplies the time, so that 12 can take ten seconds on a solid of 5 cubes each way, and many more may never finish.
+
+## Marking a view wherever it's drawn
+With `--anywhere`, `mark` and `class` mark each view as if it had been drawn in the right place. Each is slid as a whole, by whole units, to where the fewest units are wrong, and is never turned or mirrored. So a stray line or a missing part doesn't spoil the rest of a view. Every point of an attempt still has to be on the grid, and `--puzzle` is refused.
+
+Corrections, their letters on the sheet and common mistakes use the correct drawing's numbers, so an extra line to the left of a view or below it has negative ones. After the score, `mark` has a line for each view that was slid:
+
+    Your front view is marked from 1,2, as if that were 0,0.
 
 ## A class's results
 Front, Top and Side are each view's own score, or `-` for a given view, and Total is `mark`'s. Hidden is the correct drawing's dashed units that the student has dashed, out of all of them in the marked views. Result is `correct`, `not yet`, `in pieces` or `refused`.

@@ -48,9 +48,11 @@ data Exercise {
 data Marking {
   given: List<View>,  // a view that's already drawn for the student
   puzzle: Bool,       // mark a solid that answers the puzzle, in place of lines
+  anywhere: Bool,     // mark each view wherever it's drawn on the grid
 }
   where leaves_a_view(given), "--given leaves no view to draw",
-    not puzzle or given.is_empty(), "--puzzle can't be used with --given"
+    not puzzle or given.is_empty(), "--puzzle can't be used with --given",
+    not (puzzle and anywhere), "--puzzle can't be used with --anywhere"
 
 fn leaves_a_view(given: [View]) -> Bool { not View.all.all(view => given.has(view)) }
 
@@ -121,6 +123,8 @@ fn read_answer(file: cli.File, bounds: Bounds) -> Solid {
 fn Marking.mark_file(self, file: cli.File, views: Drawing, bounds: Bounds) -> Marks {
   if @puzzle {
     marking.mark_answer(views, read_answer(file, bounds))
+  } else if @anywhere {
+    marking.mark_anywhere(views, read_attempt(file, bounds), @given)
   } else {
     marking.mark(views, read_attempt(file, bounds), @given)
   }

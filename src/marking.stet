@@ -1,6 +1,8 @@
 // Compares a student's lines with the right ones, a unit at a time.
-import ./drawing { Drawing, Segment, Stroke, Style, View, covers, run_together }
+import arrays
+import ./drawing { Drawing, Point, Segment, Stroke, Style, View, covers, run_together }
 import ./edges { true_line }
+import ./placement { find_origin, in_place, slide }
 import ./projection { project }
 import ./shape { is_one_piece }
 import ./solid { Solid }
@@ -30,7 +32,8 @@ pub table mistake(expected: Style?, drawn: Style?) -> Mistake? {
 pub data Marks {
   right: Map<Segment, Style>,  // the units that were drawn correctly
   mistakes: Map<Segment, Mistake>,
-  is_in_pieces: Bool = false,  // only a puzzle's answer can be
+  is_in_pieces: Bool = false,           // only a puzzle's answer can be
+  origins: [Point; 3] = [in_place; 3],  // where each of `View.all` is marked from
 }
 
 pub type Verdict = correct | not_yet | in_pieces
@@ -120,6 +123,17 @@ pub fn mark(expected: Drawing, attempt: Drawing, given: [View]) -> Marks {
 
   proof count_both_drawings(expected, attempt, given, units)
   Marks { right, mistakes }
+}
+
+// Marks each view as if it had been drawn in the right place.
+pub fn mark_anywhere(expected: Drawing, attempt: Drawing, given: [View]) -> Marks {
+  origins = arrays.map([View.front, :top, :side], view => if given.has(view) {
+    in_place
+  } else {
+    find_origin(expected, attempt, view)
+  })
+
+  Marks { ..mark(expected, slide(attempt, origins), given), origins }
 }
 
 // A puzzle may have several answers, so one is judged by its views and not by the teacher's cubes.

@@ -1,6 +1,7 @@
+import random
 import ./line_file
 import ./projection { project }
-import ./samples { random_solid }
+import ./samples { moved, random_solid, spoiled }
 
 fn marks(expected: Str, attempt: Str, given: [View] = []) -> Marks {
   mark(line_file.parse(expected, 9), line_file.parse(attempt, 9), given)
@@ -77,4 +78,35 @@ test "the hidden score is for dashing the correct drawing's dashed units, in the
     [:top],
   )
   expect result.hidden_score() == Score { right: 2, out_of: 6 }
+}
+
+fn moved_at_random(attempt: Drawing, seed: u32) -> Drawing {
+  var rng = random.new(seed), text = line_file.format(attempt)
+  for view in View.all { text = moved(text, view.name, rng.below(4), rng.below(4)) }
+  line_file.parse(text, 9)
+}
+
+test "moving the views changes neither the score nor the corrections, anywhere" (
+  seed: u32,
+  slips: u32,
+  moves: u32,
+) {
+  solid = random_solid(seed)
+
+  // Another solid's views often fit equally well in several places.
+  attempt = each(spoiled(solid, slips), project(random_solid(slips)))
+  before = mark_anywhere(project(solid), attempt, [])
+  after = mark_anywhere(project(solid), moved_at_random(attempt, moves), [])
+  expect (after.score(), listed(after)) == (before.score(), listed(before))
+  expect after.mistakes.size <= mark(project(solid), attempt, []).mistakes.size
+}
+
+test "the right views are correct anywhere, and another solid's aren't" (
+  one: u32,
+  other: u32,
+  moves: u32,
+) {
+  (expected, attempt) = (project(random_solid(one)), project(random_solid(each(one, other))))
+  expect (mark_anywhere(expected, moved_at_random(attempt, moves), []).verdict() == :correct)
+    == (attempt.styles == expected.styles)
 }

@@ -1,6 +1,7 @@
 // The wording and the figures of each kind of sheet.
 import ./drawing { View }
 import ./marking { Marks }
+import ./placement { in_place }
 import ./projection { project }
 import ./sheet { Block, Sheet, SolidFigure, ViewsFigure }
 import ./solid { Solid }
@@ -59,6 +60,13 @@ pub fn corrections(solid: Solid, marks: Marks) -> Sheet {
   verdict = if marks.verdict() == :correct { "Correct" } else { "Not yet correct" }
   score = marks.score()
   var summary = "{verdict}: {score.right} of {score.out_of} units of line are right."
+  for view in View.all {
+    origin = marks.origins[Int(view)]
+    if origin != in_place {
+      summary.add("\nYour {view.name} view is marked from {origin}, as if that were 0,0.")
+    }
+  }
+
   if marks.is_in_pieces {
     summary.add("\nYour cubes aren't joined face to face in one piece.")
   }

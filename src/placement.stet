@@ -1,11 +1,14 @@
 // Finds where on the grid a student has put a view, and slides it to the correct drawing's place.
 import ./drawing { Drawing, Point, Segment, View }
 
+// The origin of a view that isn't slid.
+pub const in_place = Point { x: 0, y: 0 }
+
 // Returns the point of the student's grid that stands for 0,0, which is the one that leaves the
 // fewest units wrong. The view's own corner won't do, since one stray line can move that.
 pub fn find_origin(expected: Drawing, attempt: Drawing, view: View) -> Point {
   drawn = attempt.only([view])
-  corner = bottom_left(drawn) else return Point { x: 0, y: 0 }
+  corner = bottom_left(drawn) else return in_place
   fits = fit_by_origin(expected.only([view]), drawn)
 
   // Ties go by the view's own corner and not by the grid's, so that moving it changes nothing.
