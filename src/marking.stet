@@ -1,10 +1,10 @@
 // Compares a student's lines with the right ones, a unit at a time.
-import arrays
 import ./drawing { Drawing, Point, Segment, Stroke, Style, View, covers, run_together }
 import ./edges { true_line }
 import ./placement { find_origin, in_place, slide }
 import ./projection { project }
 import ./shape { is_one_piece }
+import ./sliding { is_best, is_left_out, is_same_view, offset_to, style_after }
 import ./solid { Solid }
 
 pub table Mistake   | letter: Str | wording: Str {
@@ -127,13 +127,108 @@ pub fn mark(expected: Drawing, attempt: Drawing, given: [View]) -> Marks {
 
 // Marks each view as if it had been drawn in the right place.
 pub fn mark_anywhere(expected: Drawing, attempt: Drawing, given: [View]) -> Marks {
-  origins = arrays.map([View.front, :top, :side], view => if given.has(view) {
-    in_place
-  } else {
-    find_origin(expected, attempt, view)
-  })
+  claim (result.verdict() == :correct)
+    == every view: View { given.has(view) or is_same_view(expected, attempt, view) }
 
-  Marks { ..mark(expected, slide(attempt, origins), given), origins }
+  // A mistake has the correct drawing's numbers, and is real from the origin that's reported.
+  claim every unit: Segment {
+    result.mistakes.get(unit)
+      == if given.has(unit.view) {
+        none
+      } else {
+        mistake(
+          expected.style_at(unit),
+          style_after(attempt, unit, offset_to(result.origins[Int(unit.view)])),
+        )
+      }
+  }
+
+  claim every unit: Segment {
+    result.right.get(unit)
+      == if given.has(unit.view) or result.mistakes.has(unit) {
+        none
+      } else {
+        expected.style_at(unit)
+      }
+  }
+
+  claim every view: View {
+    if given.has(view) or is_left_out(attempt, view) {
+      result.origins[Int(view)] == in_place
+    } else {
+      is_best(expected, attempt, view, offset_to(result.origins[Int(view)]))
+    }
+  }
+
+  var origins = [in_place; 3]
+  for at, view in View.all {
+    invariant every done: View {
+      if Int(done) >= at or given.has(done) or is_left_out(attempt, done) {
+        origins[Int(done)] == in_place
+      } else {
+        is_best(expected, attempt, done, offset_to(origins[Int(done)]))
+      }
+    }
+
+    if not given.has(view) { origins[at] = find_origin(expected, attempt, view) }
+  }
+
+  slid = slide(attempt, origins)
+  prove every view: View {
+    given.has(view)
+      or is_same_view(expected, attempt, view) == every unit: Segment {
+        unit.view != view or slid.style_at(unit) == expected.style_at(unit)
+      }
+  } by {
+    if not given.has(view) {
+      sliding.right_exactly_if_same(expected, attempt, slid, view, offset_to(origins[Int(view)]))
+    }
+  }
+
+  Marks { ..mark(expected, slid, given), origins }
+}
+
+pub proof fn moving_views_changes_no_marks(
+  expected: Drawing,
+  before: Drawing,
+  after: Drawing,
+  given: [View],
+) {
+  require every view: View { given.has(view) or is_same_view(before, after, view) }
+
+  claim {
+    (one, other) = (mark_anywhere(expected, before, given), mark_anywhere(expected, after, given))
+    one.mistakes == other.mistakes and one.right == other.right and one.score() == other.score()
+  }
+
+  (one, other) = (mark_anywhere(expected, before, given), mark_anywhere(expected, after, given))
+  prove every unit: Segment { one.mistakes.get(unit) == other.mistakes.get(unit) } by {
+    view = unit.view
+    if not given.has(view) {
+      sliding.best_origins_agree(
+        expected,
+        before,
+        after,
+        view,
+        offset_to(one.origins[Int(view)]),
+        offset_to(other.origins[Int(view)]),
+      )
+    }
+  }
+
+  same_units_same_score(one, other)
+}
+
+proof fn same_units_same_score(one: Marks, other: Marks) {
+  require every unit: Segment {
+    one.mistakes.get(unit) == other.mistakes.get(unit)
+      and one.right.get(unit) == other.right.get(unit)
+  }
+
+  claim one.mistakes.size == other.mistakes.size and one.right.size == other.right.size
+
+  same_size(one.mistakes.keys(), other.mistakes.keys())
+  same_size(one.right.keys(), other.right.keys())
 }
 
 // A puzzle may have several answers, so one is judged by its views and not by the teacher's cubes.

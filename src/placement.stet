@@ -1,5 +1,9 @@
 // Finds where on the grid a student has put a view, and slides it to the correct drawing's place.
 import ./drawing { Drawing, Point, Segment, View }
+import ./sliding {
+  Offset, beats_all, fit, is_best, is_bottom_left, is_int, is_left_out, is_moved, landing,
+  offset_to, opposite, rank, unit_fit,
+}
 
 // The origin of a view that isn't slid.
 pub const in_place = Point { x: 0, y: 0 }
@@ -7,12 +11,15 @@ pub const in_place = Point { x: 0, y: 0 }
 // Returns the point of the student's grid that stands for 0,0, which is the one that leaves the
 // fewest units wrong. The view's own corner won't do, since one stray line can move that.
 pub fn find_origin(expected: Drawing, attempt: Drawing, view: View) -> Point {
-  drawn = attempt.only([view])
-  corner = bottom_left(drawn) else return in_place
-  fits = fit_by_origin(expected.only([view]), drawn)
+  claim is_best(expected, attempt, view, offset_to(result))
+  claim if is_left_out(attempt, view) { result == in_place }
+
+  corner = bottom_left(attempt, view) else return in_place
+  fits = fit_by_origin(expected, attempt, view)
 
   // Ties go by the view's own corner and not by the grid's, so that moving it changes nothing.
-  (fits.keys() + [corner]).min_by(
+  origins = fits.keys() + [corner]
+  best = origins.min_by(
     origin => (
       -(fits.get(origin) else 0),
       (origin.x - corner.x).abs() + (origin.y - corner.y).abs(),
@@ -20,25 +27,70 @@ pub fn find_origin(expected: Drawing, attempt: Drawing, view: View) -> Point {
       origin.y,
     )
   ) else panic("the corner is in the list")
+
+  spec least = rank(tally(fits, offset_to(best)), offset_to(best), corner)
+  prove every origin in origins {
+    least <= rank(tally(fits, offset_to(origin)), offset_to(origin), corner)
+  }
+
+  prove tally(fits, offset_to(corner)) >= 0
+  prove every other: Offset { least <= rank(tally(fits, other), other, corner) } by {
+    if tally(fits, other) != 0 { prove origins.has(Point { x: other.x, y: other.y }) }
+    prove origins.has(corner)
+  }
+
+  prove beats_all(expected, attempt, view, offset_to(best), corner)
+  best
 }
 
-fn bottom_left(drawn: Drawing) -> Point? {
-  starts = drawn.styles.keys().map(unit => unit.first_point())
+fn bottom_left(attempt: Drawing, view: View) -> Point? {
+  claim match result {
+    some(corner) => is_bottom_left(attempt, view, corner)
+    none => is_left_out(attempt, view)
+  }
+
+  starts = attempt.styles.keys().filter(unit => unit.view == view).map(unit => unit.first_point())
   Point { x: try starts.map(point => point.x).min(), y: try starts.map(point => point.y).min() }
+}
+
+spec fn tally(fits: Map<Point, Int>, origin: Offset) -> Int {
+  if not (is_int(origin.x) and is_int(origin.y)) { return 0 }
+  fits.get(Point { x: origin.x, y: origin.y }) else 0
 }
 
 // An origin's fit is the number of wrong units that it saves. A drawn unit that it lays on a
 // correct one is no longer extra, and in the same style, the correct one is no longer a mistake
 // either.
-fn fit_by_origin(correct: Drawing, drawn: Drawing) -> Map<Point, Int> {
+fn fit_by_origin(expected: Drawing, attempt: Drawing, view: View) -> Map<Point, Int> {
+  claim every origin: Offset {
+    tally(result, origin) == fit(expected, attempt, view, origin)
+  }
+
   var fits = Map<Point, Int>()
-  for unit, style in correct.styles {
-    to = unit.first_point()
+  drawn = attempt.only([view])
+  units = expected.styles.keys().filter(unit => unit.view == view)
+  for at, unit in units {
+    invariant every origin: Offset {
+      tally(fits, origin) == units[..at].sum(done => unit_fit(expected, attempt, done, origin))
+    }
+
+    (to, style) = (unit.first_point(), expected.style_at(unit))
+    spec before = fits
     for drawn_unit, drawn_style in drawn.styles {
-      if drawn_unit.view != unit.view or drawn_unit.direction != unit.direction { continue }
+      invariant every origin: Offset {
+        tally(fits, origin)
+          == tally(before, origin)
+            + if landing(unit, origin) is some(later) and _rest.has(later) {
+              0
+            } else {
+              unit_fit(expected, attempt, unit, origin)
+            }
+      }
+
+      if drawn_unit.direction != unit.direction { continue }
       from = drawn_unit.first_point()
       origin = Point { x: from.x - to.x, y: from.y - to.y }
-      fits.get_or_insert(origin, 0) += if drawn_style == style { 2 } else { 1 }
+      fits.get_or_insert(origin, 0) += if style == drawn_style { 2 } else { 1 }
     }
   }
 
@@ -48,8 +100,26 @@ fn fit_by_origin(correct: Drawing, drawn: Drawing) -> Map<Point, Int> {
 // Returns the attempt with each view slid so that its origin is at 0,0. `origins` is in the order
 // of `View.all`.
 pub fn slide(attempt: Drawing, origins: [Point; 3]) -> Drawing {
+  claim every view: View {
+    is_moved(result, attempt, view, offset_to(origins[Int(view)]))
+  }
+
   var slid = Drawing.new()
   for unit, style in attempt.styles {
+    invariant every other: Segment {
+      slid.style_at(other)
+        == if landing(other, offset_to(origins[Int(other.view)])) is some(drawn)
+            and not _rest.has(drawn) {
+              attempt.style_at(drawn)
+            } else {
+              none
+            }
+    }
+
+    invariant every done, _ in attempt.styles {
+      _rest.has(done) or landing(done, opposite(offset_to(origins[Int(done.view)]))) is not none
+    }
+
     Point { x, y } = origins[Int(unit.view)]
     slid.add(
       match unit.direction {

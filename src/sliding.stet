@@ -1,0 +1,158 @@
+// What's meant by moving a view, and by the best place to mark it from. Only claims use this
+// module, and it shares no function with the code that they check.
+part proofs/sliding
+
+import ./drawing { Drawing, Point, Segment, Style, View }
+
+// A move to the right and up, of any size.
+pub spec data Offset { x: Int, y: Int }
+
+pub spec fn offset_to(point: Point) -> Offset { Offset { x: point.x, y: point.y } }
+
+pub spec fn opposite(move: Offset) -> Offset { Offset { x: -move.x, y: -move.y } }
+
+pub spec fn across(unit: Segment) -> Int {
+  if unit.direction == :horizontal { unit.start } else { unit.level }
+}
+
+pub spec fn up(unit: Segment) -> Int {
+  if unit.direction == :horizontal { unit.level } else { unit.start }
+}
+
+pub spec fn is_int(number: Int) -> Bool { Int.min_value() <= number <= Int.max_value() }
+
+// Where a move takes a unit, unless that's beyond the reach of any drawing.
+pub spec fn landing(unit: Segment, move: Offset) -> Segment? {
+  (x, y) = (across(unit) + move.x, up(unit) + move.y)
+  if not (is_int(x) and is_int(y)) { return none }
+  match unit.direction {
+    :horizontal => Segment { ..unit, level: y, start: x }
+    :vertical => Segment { ..unit, level: x, start: y }
+  }
+}
+
+pub spec fn style_after(drawing: Drawing, unit: Segment, move: Offset) -> Style? {
+  drawing.styles.get(try landing(unit, move))
+}
+
+// Whether one view of `after` is just that view of `before`, moved as a whole.
+pub spec fn is_moved(before: Drawing, after: Drawing, view: View, move: Offset) -> Bool {
+  every unit: Segment {
+    if unit.view == view {
+      style_after(after, unit, move) == before.styles.get(unit)
+        and style_after(before, unit, opposite(move)) == after.styles.get(unit)
+    }
+  }
+}
+
+pub spec fn is_same_view(one: Drawing, other: Drawing, view: View) -> Bool {
+  any move: Offset { is_moved(one, other, view, move) }
+}
+
+pub spec fn is_left_out(drawing: Drawing, view: View) -> Bool {
+  every unit, _ in drawing.styles { unit.view != view }
+}
+
+pub spec fn is_bottom_left(drawing: Drawing, view: View, corner: Point) -> Bool {
+  (every unit, _ in drawing.styles {
+    if unit.view == view { corner.x <= across(unit) and corner.y <= up(unit) }
+  })
+    and (any unit, _ in drawing.styles { unit.view == view and across(unit) == corner.x })
+    and (any unit, _ in drawing.styles { unit.view == view and up(unit) == corner.y })
+}
+
+pub spec fn unit_fit(expected: Drawing, attempt: Drawing, unit: Segment, origin: Offset) -> Int {
+  drawn = style_after(attempt, unit, origin)
+  if drawn is none { 0 } else if drawn == expected.styles.get(unit) { 2 } else { 1 }
+}
+
+pub spec fn units_of(drawing: Drawing, view: View) -> [Segment] {
+  drawing.styles.keys().filter(unit => unit.view == view)
+}
+
+pub spec fn fit(expected: Drawing, attempt: Drawing, view: View, origin: Offset) -> Int {
+  units_of(expected, view).sum(unit => unit_fit(expected, attempt, unit, origin))
+}
+
+// The lower an origin's rank, the better.
+pub spec fn rank(fit: Int, origin: Offset, corner: Point) -> (Int, Int, Int, Int) {
+  (-fit, (origin.x - corner.x).abs() + (origin.y - corner.y).abs(), origin.x, origin.y)
+}
+
+pub spec fn beats_all(
+  expected: Drawing,
+  attempt: Drawing,
+  view: View,
+  origin: Offset,
+  corner: Point,
+) -> Bool {
+  every other: Offset {
+    rank(fit(expected, attempt, view, origin), origin, corner)
+      <= rank(fit(expected, attempt, view, other), other, corner)
+  }
+}
+
+pub spec fn is_best(expected: Drawing, attempt: Drawing, view: View, origin: Offset) -> Bool {
+  is_left_out(attempt, view) or any corner: Point {
+    is_bottom_left(attempt, view, corner) and beats_all(expected, attempt, view, origin, corner)
+  }
+}
+
+// Wherever a view sits, it looks the same from its best origin.
+pub proof fn best_origins_agree(
+  expected: Drawing,
+  before: Drawing,
+  after: Drawing,
+  view: View,
+  one: Offset,
+  other: Offset,
+) {
+  require is_same_view(before, after, view)
+  require is_best(expected, before, view, one), is_best(expected, after, view, other)
+
+  claim every unit: Segment {
+    if unit.view == view {
+      style_after(before, unit, one) == style_after(after, unit, other)
+    }
+  }
+
+  prove every move: Offset {
+    if is_moved(before, after, view, move) {
+      every unit: Segment {
+        if unit.view == view {
+          style_after(before, unit, one) == style_after(after, unit, other)
+        }
+      }
+    }
+  } by {
+    if is_moved(before, after, view, move) {
+      best_origin_follows(expected, before, after, view, move, one, other)
+    }
+  }
+}
+
+pub proof fn right_exactly_if_same(
+  expected: Drawing,
+  attempt: Drawing,
+  slid: Drawing,
+  view: View,
+  origin: Offset,
+) {
+  require is_best(expected, attempt, view, origin), is_moved(slid, attempt, view, origin)
+
+  claim is_same_view(expected, attempt, view) == every unit: Segment {
+    unit.view != view or slid.style_at(unit) == expected.style_at(unit)
+  }
+
+  prove every move: Offset {
+    if is_moved(expected, attempt, view, move) { is_moved(expected, attempt, view, origin) }
+  } by {
+    if is_moved(expected, attempt, view, move) {
+      right_view_is_found(expected, attempt, view, move, origin)
+    }
+  }
+
+  prove is_moved(expected, attempt, view, origin) == every unit: Segment {
+    unit.view != view or slid.style_at(unit) == expected.style_at(unit)
+  }
+}
