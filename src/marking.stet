@@ -226,9 +226,6 @@ proof fn same_units_same_score(one: Marks, other: Marks) {
   }
 
   claim one.mistakes.size == other.mistakes.size and one.right.size == other.right.size
-
-  same_size(one.mistakes.keys(), other.mistakes.keys())
-  same_size(one.right.keys(), other.right.keys())
 }
 
 // A puzzle may have several answers, so one is judged by its views and not by the teacher's cubes.

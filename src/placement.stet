@@ -29,10 +29,6 @@ pub fn find_origin(expected: Drawing, attempt: Drawing, view: View) -> Point {
   ) else panic("the corner is in the list")
 
   spec least = rank(tally(fits, offset_to(best)), offset_to(best), corner)
-  prove every origin in origins {
-    least <= rank(tally(fits, offset_to(origin)), offset_to(origin), corner)
-  }
-
   prove tally(fits, offset_to(corner)) >= 0
   prove every other: Offset { least <= rank(tally(fits, other), other, corner) } by {
     if tally(fits, other) != 0 { prove origins.has(Point { x: other.x, y: other.y }) }

@@ -59,7 +59,6 @@ proof fn right_view_is_found(
 
   units = units_of(expected, view)
   prove every unit in units { unit_fit(expected, attempt, unit, move) == 2 }
-  prove fit(expected, attempt, view, move) == 2 * units.size
   prove every unit in units { unit_fit(expected, attempt, unit, origin) == 2 }
 
   only_one_move_fits(expected, attempt, view, move, origin)
