@@ -35,6 +35,27 @@ expect_exit 1 class block paper*
 [ "$(grep -c ' 120/120  120/152  120/120  0/0     360/392  not yet$' out)" -eq 300 ]
 [ "$(tail -n 1 out)" = "300 students: X  top 0,7 to 32,7: there's no edge here" ]
 
+# A lattice has a line at nearly every unit, which is the most work for --anywhere.
+bar=$(echo "$row" | sed 's/##/#./g')
+gap=$(echo "$row" | tr '#' .)
+for _ in $(seq 15); do
+  for _ in $(seq 15); do printf '%s\n%s\n' "$row" "$bar"; done
+  echo
+  for _ in $(seq 15); do printf '%s\n%s\n' "$bar" "$gap"; done
+  echo
+done > lattice
+
+expect_exit 0 lines lattice
+awk -F '[ ,]' '{ print $1, $2, $3 + 2 "," $4 + 1, $5 + 2 "," $6 + 1 }' out > slid
+expect_exit 0 mark lattice slid --anywhere
+[ "$(grep -c 'view is marked from 2,1, as if that were 0,0.$' out)" -eq 3 ]
+
+echo 'top hidden 0,0 32,0' >> slid
+for student in $(seq 30); do cp slid "slid$student"; done
+expect_exit 1 class lattice slid?* --anywhere
+[ "$(tail -n 2 out)" = "Common mistakes
+30 students: X  top -2,-1 to 30,-1: there's no edge here" ]
+
 # As a puzzle, answered by a third of them with the block, and by the rest with its slices.
 sed 's/##/#./g' block > slices
 for student in $(seq 100); do cp block "paper$student"; done

@@ -47,7 +47,10 @@ def read_views(found):
         if tag == "text":
             view = {"Front": "front", "Top": "top", "Right side": "side"}.get(element.text, view)
         elif tag == "line" and view:
-            left, bottom = origins.setdefault(view, points[0])  # The grid is drawn first.
+            if view not in origins:  # The grid is drawn first, and each line is followed by its number.
+                (x, y), lowest = points[0], int(found[at + 1][0].text)
+                origins[view] = (x - lowest * UNIT, y + lowest * UNIT)
+            left, bottom = origins[view]
             style = "hidden" if element.get("stroke-dasharray") else "visible"
             if element.get("stroke-width") == "9":
                 label, _, [place] = found[at + 1]
@@ -116,6 +119,21 @@ assert given == [line for line in expected if line.startswith("side")]
 
 labels = [element.text for element, tag, _ in page("mark", "solid", "attempt") if tag == "text"]
 assert [label for label in labels if label in ("M", "S", "X")] == ["X"]
+
+# Extra lines that were slid off the grid are on the page too, where their numbers say.
+with open("attempt", "w") as file:
+    for view, style, *ends in map(str.split, expected):
+        right, up = {"front": (2, 1), "top": (0, 0), "side": (0, 0)}[view]
+        points = [map(int, end.split(",")) for end in ends]
+        print(view, style, *(f"{x + right},{y + up}" for x, y in points), file=file)
+    print("front visible 0,0 1,0", file=file)
+found = page("mark", "solid", "attempt", "--anywhere")
+lines, at = read_views(found)
+assert lines == sorted(expected + ["front X -2,-1 -1,-1"])
+assert at["top"][0] == at["front"][0] and at["front"][1] == at["side"][1]
+labels = [element.text for element, tag, _ in found if tag == "text"]
+assert labels[2] == "Your front view is marked from 2,1, as if that were 0,0."
+assert labels.count("-2") == 6
 
 # With the styles swapped and the side left out, each kind of mistake is in several places.
 with open("attempt", "w") as file:
