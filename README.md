@@ -38,7 +38,7 @@ Corrections, their letters on the sheet and common mistakes use the correct draw
 
     Your front view is marked from 1,2, as if that were 0,0.
 
-Finding the places takes about 0.03 seconds a file for a solid of 30 cubes each way with a line at every unit, and 6 seconds for one of 100.
+Finding the places takes about 0.04 seconds a file for a solid of 30 cubes each way with a line at every unit, and 6 seconds for one of 100.
 
 ## A class's results
 Front, Top and Side are each view's own score, or `-` for a given view, and Total is `mark`'s. Hidden is the correct drawing's dashed units that the student has dashed, out of all of them in the marked views. Result is `correct`, `not yet`, `in pieces` or `refused`.
