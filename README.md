@@ -68,17 +68,18 @@ All three are UTF-8 text whose lines end with LF or CR LF, and in which `//` sta
 - Every row is indented exactly like the file's first row, with the same spaces and tabs. Use `.` for a gap. The indent of a comment or a blank line doesn't matter.
 
 ## How far you can trust it
-**Proved,** for every solid and every drawing. src/edges.stet, src/shape.stet and src/sliding.stet define the words.
+**Proved,** for every solid and every drawing. A *unit* is a piece of line one grid square long. src/edges.stet, src/shape.stet and src/sliding.stet define the other words.
 - **A solid file or an answer** that's accepted has all its rows indented alike, and no comment's line between two rows of one layer.
 - **The solid.** The cubes that were read keep their shape, and are moved to touch all six sides of their bounds. A solid that's accepted is in one piece.
 - **The views** have a line exactly where the solid has an edge, so there's none between cubes that form one flat face. The line is solid if any edge there is visible, and otherwise dashed.
 - **Whole lines.** The lines that a view's units are joined into cover exactly those units, in their styles. No two of one style overlap or meet end to end. The text for `lines` has one row for each line, and nothing else.
 - **A student's drawing** depends only on what its lines cover, so a line counts the same whole or in parts, and in any order. A visible line overrides a hidden one there too.
 - **Marking.** In the views that are marked, a unit of line is a mistake exactly if it differs from the correct drawing, and the corrections cover each such unit once and no other. The score is the units that are right, out of the correct drawing's and the extra ones. It's full exactly when there's no mistake.
-- **With `--anywhere`,** moving whole views changes neither the score nor the mistake at any unit. An attempt is correct exactly when each marked view is the right one, moved by whole units. Each mistake is a real difference from the correct drawing, once its view is slid from the point that's reported. No other point fits better, counting two for each right unit and one for each in the wrong style, and a view that's given or left out isn't slid.
+- **With `--anywhere`,** moving whole views changes neither the score nor the mistakes. An attempt is correct exactly when each marked view is the right one, wherever it sits.
+- **Sliding.** A view is slid to where it fits best, counting two for each right unit and one for each in the wrong style. Its mistakes are exactly its differences from the correct drawing there. If it has mistakes, that may not be the place that the student meant (see REVIEWS.md). A view that's given or left out isn't slid.
 - **A puzzle's answer** is correct exactly when it's in one piece and has the puzzle's three views, whether or not it's your solid. Its mistakes are those of an attempt with its lines.
-- **A file's scores** for the three views add up to its total, and a given view adds nothing. Hidden counts the correct drawing's dashed units in the marked views, and those of them that the student dashed.
-- **A common mistake's** count is the number of marked files that have that mistake, at every unit of its line. A unit is found exactly if two or more have the same mistake there. Units are joined exactly when they run end to end with the same mistake in the very same files, and the most files come first.
+- **A file's scores** for the three views add up to its total, and a given view adds nothing. An attempt's Hidden score is the correct drawing's dashed units that the student dashed, out of all of them in the marked views.
+- **Common mistakes.** A mistake is common exactly when two or more marked files have it at the same unit. A line's count is the number of files that have that mistake, at every one of its units. Units are joined exactly when they run end to end with the same mistake in the very same files. Lines with the most files come first.
 - **A second solid** has the same three views, is in one piece, and differs by at least one cube and no more than you allowed. That's also checked on every call.
 - **The search misses nothing.** If any such solid exists, within the first one's bounds or not, then one is found, and none is nearer.
 - **A puzzle** has a warning exactly when `ambiguity` finds a second solid within the same number of changes.
@@ -89,7 +90,7 @@ The proofs are about calls that finish, and say nothing of how long they take. T
 - Turning the files' text into cubes and lines, and that a good file is accepted.
 - That each command passes on the right solid, views and limit, its exit code, and that a puzzle's warning is printed.
 - That the best fit for `--anywhere` is the place with the fewest wrong units, which is compared with trying every place, and that the grids grow to show every correction.
-- That an answer of the wrong size is refused, and that its cubes stay where they were put.
+- That an answer of the wrong size is refused, that its cubes stay where they were put, and that its scores are those of an attempt with its lines.
 - That each row of `class` has the score and verdict that `mark` gives that file alone, and that a refused file isn't counted. Both commands mark a file with the same function.
 - The class's table and CSV, the `./` before a name, the order of common mistakes that tie, and stopping at ten.
 - The kind that's named for each mistake, and the wording of a row of `lines`.
