@@ -38,3 +38,41 @@ This does follow README.md's "fewest units are wrong" (12 against 13), so it bea
 
 ### What's called proved
 README.md called every file's scores proved, but no claim covers the right units of a puzzle's answer. In a scratch copy that gave every answer a score of 0, all 97 claims were still proved, though six tests failed. README.md now says that those scores are only tested.
+
+## 2027-01-08, a second review, at 502d6d1
+One new bug, in the search's time. I saw no wrong answer. The code hasn't changed since the review above, so its bug and its questions are still open.
+
+### Bug: `puzzle` and `ambiguity` take minutes on a corner bracket with holes
+The solid is a floor and two walls, one cube thick, each with 6 by 6 holes. It's 14 cubes each way and has 439 cubes. This prints it:
+
+    n = 14
+    holes, span = range(2, n - 1, 2), range(n)
+    def plate(a, b, c): return a == 0 and not (b in holes and c in holes)
+    for z in span:
+        for y in span:
+            print("".join(".#"[plate(x, y, z) or plate(y, x, z) or plate(z, x, y)] for x in span))
+        print()
+
+Save that output as `corner`, and run `threeview puzzle corner` or `threeview ambiguity corner`, with no options.
+
+**The right answer** is the sheet, or "No second solid found", within seconds. README.md says that "three changes take a second or two on a solid of 30 cubes each way", and warns only of asking for more changes. NOTES.md says that a search never gives up, but that doesn't excuse the time on a solid this much smaller. The same bracket takes 0.05 s without its holes, and 1.4 s if it's also 30 each way.
+
+**The program** prints nothing, not even the puzzle's sheet, for over a minute. Each run that finished found no second solid.
+
+| `n` | `holes` | Time |
+|-|-|-|
+| 10 | as above | 1.5 s |
+| 12 | as above | 11 s |
+| 14 | as above | 67 s for `puzzle`, and 93 s for `ambiguity` |
+| 16 | as above | 390 s for `puzzle` |
+| 20 | `range(3, 18, 3)` | 88 s |
+| 30 | `range(3, 28, 4)` | stopped after 300 s |
+
+The others are for `ambiguity`. Each is a single run, some with other work going on. With `--changes 2`, the bracket of 14 takes 0.9 s.
+
+### What I tried
+- The search's time on other shapes of 14 to 30 cubes across: a ball, a shell, a pipe, a pyramid, stairs, a comb, a pegboard, a Menger sponge, and a crate and a basket with holes. Each took 0.2 s or less.
+- 1,000 random solids up to 13 cubes long, against a separate model of the edges. I read the text of `views`, `worksheet` and `puzzle` back, in both layouts and with `--given`. The lines, the alignment of the views, and the layers of `views` and `puzzle` all agreed.
+- 125 of those were ambiguous, by one to three cubes. Each second solid was in one piece with the same views, and had the right `+`, `-` and count. Its `--bare` file passed `mark --puzzle`, and was itself found ambiguous. `puzzle` warned for just those 125.
+- Four SVG pages, which I looked at: a first-angle worksheet, an answer key, corrections and an ambiguity report. The pictures, layers, dashes and letters were clear and in place. My own rough renderer drew them, with no real font, so the fit of the words is still unchecked.
+- 21 ways to separate two layers, such as odd spaces, form feeds, a byte order mark and labels. 13 odd ways to write a point. Repeated, misspelt and extreme options, `--`, and `/dev/stdin` named twice.
