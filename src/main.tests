@@ -1018,3 +1018,130 @@ test "--anywhere is refused with a point off the grid, and with --puzzle" with s
     expect result.stderr.contains("--puzzle can't be used with --anywhere")
   })
 }
+
+const plate = ".##.\n####\n##..\n"
+const only_front_anywhere = "--given top --given side --anywhere"
+
+const swapped_front = """
+  front hidden 0,0 4,0 4,1 0,1 0,0
+  front hidden 2,0 2,1
+  front visible 1,0 1,1
+  front visible 3,0 3,1
+
+  """
+
+const swapped_corrections = """
+  Corrections
+
+  Not yet correct: 0 of 13 units of line are right.
+
+  S  front 0,0 to 4,0: this should be solid, as the edge is visible
+  S  front 0,1 to 4,1: this should be solid, as the edge is visible
+  S  front 0,0 to 0,1: this should be solid, as the edge is visible
+  S  front 2,0 to 2,1: this should be solid, as the edge is visible
+  S  front 4,0 to 4,1: this should be solid, as the edge is visible
+  S  front 1,0 to 1,1: this should be dashed, as the edge is hidden
+  S  front 3,0 to 3,1: this should be dashed, as the edge is hidden
+
+  The correct views follow. M is missing, S is the wrong style and X is extra.
+
+    Top
+  6 .   .   .   .   .   .   .
+
+  5 .   .   .   .   .   .   .
+
+  4 .   .   .   .   .   .   .
+
+  3 .   +-------+   .   .   .
+        |       |
+  2 +---+   .   +---+   .   .
+    |               |
+  1 |   .   +-------+   .   .
+    |       |
+  0 +-------+   .   .   .   .
+    0   1   2   3   4   5   6
+
+    Front                          Right side
+  6 .   .   .   .   .   .   .    6 .   .   .   .   .   .   .
+
+  5 .   .   .   .   .   .   .    5 .   .   .   .   .   .   .
+
+  4 .   .   .   .   .   .   .    4 .   .   .   .   .   .   .
+
+  3 .   .   .   .   .   .   .    3 .   .   .   .   .   .   .
+
+  2 .   .   .   .   .   .   .    2 .   .   .   .   .   .   .
+
+  1 +-S-+-S-+-S-+-S-+   .   .    1 +---+---+---+   .   .   .
+    S   S   S   S   S              |   |   |   |
+  0 +-S-+-S-+-S-+-S-+   .   .    0 +---+---+---+   .   .   .
+    0   1   2   3   4   5   6      0   1   2   3   4   5   6
+
+  Third-angle projection. Visible: --- and |. Hidden: - - and :.
+
+  """
+
+test "a view whose styles are swapped gets only corrections of style" with scenarios {
+  with_tool(() => {
+    write_file("plate", plate)
+    write_file("ann", swapped_front)
+    expect run_command("mark plate ann --given top --given side{each("", " --anywhere")}")
+      == CommandResult { exit_code: 1, stdout: swapped_corrections }
+  })
+}
+
+const swapped_class = """
+  Class results
+
+  File         Front  Top  Side  Hidden  Total  Result
+  ann.attempt  0/13   -    -     0/2     0/13   not yet
+  bo.attempt   0/13   -    -     0/2     0/13   not yet
+  cy.attempt   0/13   -    -     0/2     0/13   not yet
+  di.attempt   13/13  -    -     2/2     13/13  correct
+
+  Correct: 1 of 4 marked.
+
+  Common mistakes
+  3 students: S  front 0,0 to 4,0: this should be solid, as the edge is visible
+  3 students: S  front 0,1 to 3,1: this should be solid, as the edge is visible
+  3 students: S  front 0,0 to 0,1: this should be solid, as the edge is visible
+  3 students: S  front 2,0 to 2,1: this should be solid, as the edge is visible
+  3 students: S  front 4,0 to 4,1: this should be solid, as the edge is visible
+  3 students: S  front 1,0 to 1,1: this should be dashed, as the edge is hidden
+  3 students: S  front 3,0 to 3,1: this should be dashed, as the edge is hidden
+  2 students: S  front 3,1 to 4,1: this should be solid, as the edge is visible
+
+  """
+
+test "students who swap the styles share those mistakes, and earn no hidden line" with scenarios {
+  with_tool(() => {
+    write_file("plate", plate)
+    with_a_gap = swapped_front.replace("4,1 0,1", "4,1\nfront hidden 3,1 0,1")
+    write_file("ann.attempt", swapped_front)
+    write_file("bo.attempt", moved(swapped_front, "front", 2, 3))
+    write_file("cy.attempt", moved(with_a_gap, "front", 1, 1))
+    write_file("di.attempt", moved(run_command("lines plate").stdout, "front", 1, 4))
+    files = "ann.attempt bo.attempt cy.attempt di.attempt"
+    expect run_command("class plate {files} {only_front_anywhere}")
+      == CommandResult { exit_code: 1, stdout: swapped_class }
+  })
+}
+
+const only_dashes = """
+  Class results
+
+  File        Front  Top  Side  Hidden  Total  Result
+  ed.attempt  2/13   -    -     2/2     2/13   not yet
+
+  Correct: 0 of 1 marked.
+
+  """
+
+test "style decides between places that have as many units on the lines" with scenarios {
+  with_tool(() => {
+    write_file("plate", plate)
+    write_file("ed.attempt", "front hidden 3,2 3,3\nfront hidden 5,2 5,3\n")
+    expect run_command("class plate ed.attempt {only_front_anywhere}")
+      == CommandResult { exit_code: 1, stdout: only_dashes }
+  })
+}
