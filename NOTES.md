@@ -17,6 +17,7 @@
 11. A common mistake's count is exactly the number of marked files that have that mistake, at every unit of its line.
 12. With `--anywhere`, moving a whole view to another place on the grid changes neither my score nor my corrections.
 13. With `--anywhere`, my attempt is correct exactly when each marked view is the right one, wherever it sits.
+14. With `--anywhere`, if my view has exactly the right lines, in whatever styles and wherever it sits, I get only a correction of style for each unit in the wrong one.
 
 ## Other rules
 - A solid may have overhangs and sealed hollows.

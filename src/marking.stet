@@ -4,7 +4,9 @@ import ./edges { true_line }
 import ./placement { find_origin, in_place, slide }
 import ./projection { project }
 import ./shape { is_one_piece }
-import ./sliding { is_best, is_left_out, is_same_view, offset_to, style_after }
+import ./sliding {
+  Offset, are_lines_moved, is_best, is_left_out, is_same_view, offset_to, style_after,
+}
 import ./solid { Solid }
 
 pub table Mistake   | letter: Str | wording: Str {
@@ -186,6 +188,24 @@ pub fn mark_anywhere(expected: Drawing, attempt: Drawing, given: [View]) -> Mark
   }
 
   Marks { ..mark(expected, slid, given), origins }
+}
+
+// A view that has exactly the right lines is corrected just where a unit is in the wrong style.
+pub proof fn right_lines_get_only_corrections_of_style(
+  expected: Drawing,
+  attempt: Drawing,
+  given: [View],
+  move: Offset,
+  unit: Segment,
+) {
+  require not given.has(unit.view), are_lines_moved(expected, attempt, unit.view, move)
+
+  claim mark_anywhere(expected, attempt, given).mistakes.get(unit)
+    == match (expected.style_at(unit), style_after(attempt, unit, move)) {
+      (some(:visible), some(:hidden)) => Mistake.should_be_visible
+      (some(:hidden), some(:visible)) => Mistake.should_be_hidden
+      else => none
+    }
 }
 
 pub proof fn moving_views_changes_no_marks(

@@ -110,3 +110,18 @@ test "the right views are correct anywhere, and another solid's aren't" (
   expect (mark_anywhere(expected, moved_at_random(attempt, moves), []).verdict() == :correct)
     == (attempt.styles == expected.styles)
 }
+
+test "the right lines, in any styles and anywhere, are marked as they would be in place" (
+  seed: u32,
+  moves: u32,
+) {
+  expected = project(random_solid(seed))
+  swap_rate = each(0.5, 0.9, 1.0)
+  var rng = random.new(moves), attempt = Drawing.new()
+  for unit, style in expected.styles {
+    attempt.add(unit, if (style == :visible) == rng.chance(swap_rate) { :hidden } else { :visible })
+  }
+
+  expect listed(mark_anywhere(expected, moved_at_random(attempt, moves), []))
+    == listed(mark(expected, attempt, []))
+}

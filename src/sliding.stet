@@ -45,6 +45,16 @@ pub spec fn is_moved(before: Drawing, after: Drawing, view: View, move: Offset) 
   }
 }
 
+// The same, but for the styles, which may be any.
+pub spec fn are_lines_moved(before: Drawing, after: Drawing, view: View, move: Offset) -> Bool {
+  every unit: Segment {
+    if unit.view == view {
+      (style_after(after, unit, move) is not none) == before.styles.has(unit)
+        and (style_after(before, unit, opposite(move)) is not none) == after.styles.has(unit)
+    }
+  }
+}
+
 pub spec fn is_same_view(one: Drawing, other: Drawing, view: View) -> Bool {
   any move: Offset { is_moved(one, other, view, move) }
 }
