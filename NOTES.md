@@ -1,8 +1,5 @@
 # Notes
 
-## Open question
-- With `--anywhere`, where is the right place for a view that has mistakes? The ticket doesn't say. For now it's wherever the fewest units are wrong. The other reading puts the student's leftmost and lowest lines on the 0 lines, but then one line that overshoots to the left would turn most of a good view into corrections, against rule 4.
-
 ## Rules that must always hold
 1. Every edge of the solid is in each view that sees it from the side, and no line is drawn between cubes that form one flat face.
 2. An edge that I can see is solid, even if a hidden one lies behind it. A line is dashed only if all of its edges are hidden.
@@ -26,7 +23,7 @@
 - Where two cubes meet only along an edge, that edge is drawn.
 - A student's grid is square, and two units larger than the solid's longest side, so that it doesn't show a view's proportions.
 - Without `--anywhere`, a view is marked where it's drawn on that grid. The correct one has its left and bottom edges on the 0 lines.
-- With `--anywhere`, if several places leave equally few units wrong, a view is marked from the one that's nearest to its own bottom left corner, counting across plus up. After that it's the leftmost, and then the lowest.
+- With `--anywhere`, if several places tie both for units on the lines and for units in the right style, a view is marked from the one that's nearest to its own bottom left corner, counting across plus up. After that it's the leftmost, and then the lowest.
 - The point that a view is marked from may be off the grid, such as `-1,0` if the view's left part is missing.
 - If a slid view has an extra line off the grid, the corrections' grids all grow, and stay square, to show it.
 - A line's parts end on points of that grid, and an attempt with any other point, such as `0.5,0`, is refused.

@@ -32,7 +32,9 @@ The exit code is 1 if an attempt or an answer isn't correct or a second solid is
 Three changes take a second or two on a solid of 30 cubes each way. Each further change multiplies the time, so that 12 can take ten seconds on a solid of 5 cubes each way, and many more may never finish.
 
 ## Marking a view wherever it's drawn
-With `--anywhere`, `mark` and `class` mark each view as if it had been drawn in the right place. Each is slid as a whole, by whole units, to where the fewest units are wrong, and is never turned or mirrored. So a stray line or a missing part doesn't spoil the rest of a view. Every point of an attempt still has to be on the grid, and `--puzzle` is refused.
+With `--anywhere`, `mark` and `class` mark each view as if it had been drawn in the right place. Each is slid as a whole, by whole units, and is never turned or mirrored. Every point of an attempt still has to be on the grid, and `--puzzle` is refused.
+
+A view is marked from the place where most of its units lie on the correct view's lines, in either style. Among such places it's the one with most units in the right style, and then the one that's nearest to the view's own bottom left corner. This holds even if another place would score more. A view with mistakes may be marked from another place than the student meant, so one more slip can keep a shared mistake out of the common ones.
 
 Corrections, their letters on the sheet and common mistakes use the correct drawing's numbers, so an extra line to the left of a view or below it has negative ones. After the score, `mark` has a line for each view that was slid:
 
@@ -75,8 +77,8 @@ All three are UTF-8 text whose lines end with LF or CR LF, and in which `//` sta
 - **Whole lines.** The lines that a view's units are joined into cover exactly those units, in their styles. No two of one style overlap or meet end to end. The text for `lines` has one row for each line, and nothing else.
 - **A student's drawing** depends only on what its lines cover, so a line counts the same whole or in parts, and in any order. A visible line overrides a hidden one there too.
 - **Marking.** In the views that are marked, a unit of line is a mistake exactly if it differs from the correct drawing, and the corrections cover each such unit once and no other. The score is the units that are right, out of the correct drawing's and the extra ones. It's full exactly when there's no mistake.
-- **With `--anywhere`,** moving whole views changes neither the score nor the mistakes. An attempt is correct exactly when each marked view is the right one, wherever it sits.
-- **Sliding.** A view is slid to where it fits best, counting two for each right unit and one for each in the wrong style. Its mistakes are exactly its differences from the correct drawing there. If it has mistakes, that may not be the place that the student meant (see REVIEWS.md). A view that's given or left out isn't slid.
+- **With `--anywhere`,** moving whole views changes neither the score nor the mistakes. An attempt is correct exactly when each marked view is the right one, wherever it sits. A view that has exactly the right lines, in whatever styles, gets only a correction of style for each unit in the wrong one.
+- **Sliding.** A view is slid to where most of its units lie on the correct lines, and among such places, to where most are in the right style. Its mistakes are exactly its differences from the correct drawing there. A view that's given or left out isn't slid.
 - **A puzzle's answer** is correct exactly when it's in one piece and has the puzzle's three views, whether or not it's your solid. Its mistakes are those of an attempt with its lines.
 - **A file's scores** for the three views add up to its total, and a given view adds nothing. An attempt's Hidden score is the correct drawing's dashed units that the student dashed, out of all of them in the marked views.
 - **Common mistakes.** A mistake is common exactly when two or more marked files have it at the same unit. A line's count is the number of files that have that mistake, at every one of its units. Units are joined exactly when they run end to end with the same mistake in the very same files. Lines with the most files come first.
@@ -89,7 +91,7 @@ The proofs are about calls that finish, and say nothing of how long they take. T
 **Only tested:**
 - Turning the files' text into cubes and lines, and that a good file is accepted.
 - That each command passes on the right solid, views and limit, its exit code, and that a puzzle's warning is printed.
-- That the best fit for `--anywhere` is the place with the fewest wrong units, which is compared with trying every place, and that the grids grow to show every correction.
+- That with `--anywhere` the grids grow to show every correction.
 - That an answer of the wrong size is refused, that its cubes stay where they were put, and that its scores are those of an attempt with its lines.
 - That each row of `class` has the score and verdict that `mark` gives that file alone, and that a refused file isn't counted. Both commands mark a file with the same function.
 - The class's table and CSV, the `./` before a name, the order of common mistakes that tie, and stopping at ten.
@@ -97,4 +99,4 @@ The proofs are about calls that finish, and say nothing of how long they take. T
 - The sheets, as text and as SVG. Tests read the views, the layers, the score and the corrections back from what's printed.
 - The picture of the solid, which is compared with what rays to the eye would show.
 
-The definitions that the proofs use could be wrong too, so the views are also compared with a model in space, and the search with brute force. That includes every ambiguous solid that fits in 3 by 2 by 3 cubes, and about 100 solids of 4 or 5 cubes each way, some of them up to five changes from a second solid.
+The definitions that the proofs use could be wrong too, so the views are also compared with a model in space, sliding with trying every place, and the search with brute force. That includes every ambiguous solid that fits in 3 by 2 by 3 cubes, and about 100 solids of 4 or 5 cubes each way, some of them up to five changes from a second solid.

@@ -206,6 +206,9 @@ pub proof fn right_lines_get_only_corrections_of_style(
       (some(:hidden), some(:visible)) => Mistake.should_be_hidden
       else => none
     }
+
+  origin = mark_anywhere(expected, attempt, given).origins[Int(unit.view)]
+  sliding.right_lines_are_found(expected, attempt, unit.view, move, offset_to(origin))
 }
 
 pub proof fn moving_views_changes_no_marks(

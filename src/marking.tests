@@ -98,7 +98,9 @@ test "moving the views changes neither the score nor the corrections, anywhere" 
   before = mark_anywhere(project(solid), attempt, [])
   after = mark_anywhere(project(solid), moved_at_random(attempt, moves), [])
   expect (after.score(), listed(after)) == (before.score(), listed(before))
-  expect after.mistakes.size <= mark(project(solid), attempt, []).mistakes.size
+
+  // Sliding never leaves more units extra.
+  expect after.score().out_of <= mark(project(solid), attempt, []).score().out_of
 }
 
 test "the right views are correct anywhere, and another solid's aren't" (

@@ -1,15 +1,19 @@
 // Finds where on the grid a student has put a view, and slides it to the correct drawing's place.
 import ./drawing { Drawing, Point, Segment, View }
 import ./sliding {
-  Offset, beats_all, fit, is_best, is_bottom_left, is_int, is_left_out, is_moved, landing,
+  Fit, Offset, beats_all, fit, is_best, is_bottom_left, is_int, is_left_out, is_moved, landing,
   offset_to, opposite, rank, unit_fit,
 }
 
 // The origin of a view that isn't slid.
 pub const in_place = Point { x: 0, y: 0 }
 
-// Returns the point of the student's grid that stands for 0,0, which is the one that leaves the
-// fewest units wrong. The view's own corner won't do, since one stray line can move that.
+// The drawn units that an origin lays on the correct view's lines, and those in the right style.
+data Matches { on_lines: Int = 0, in_style: Int = 0 }
+
+// Returns the point of the student's grid that stands for 0,0, which is the one that puts the most
+// units on the correct lines. Style only settles a tie, or a view whose styles are swapped could be
+// slid off its lines. The view's own corner won't do, since one stray line can move that.
 pub fn find_origin(expected: Drawing, attempt: Drawing, view: View) -> Point {
   claim is_best(expected, attempt, view, offset_to(result))
   claim if is_left_out(attempt, view) { result == in_place }
@@ -19,19 +23,20 @@ pub fn find_origin(expected: Drawing, attempt: Drawing, view: View) -> Point {
 
   // Ties go by the view's own corner and not by the grid's, so that moving it changes nothing.
   origins = fits.keys() + [corner]
-  best = origins.min_by(
-    origin => (
-      -(fits.get(origin) else 0),
-      (origin.x - corner.x).abs() + (origin.y - corner.y).abs(),
-      origin.x,
-      origin.y,
-    )
-  ) else panic("the corner is in the list")
+  best = origins.min_by(origin => {
+    matches = fits.get(origin) else Matches {}
+    distance = (origin.x - corner.x).abs() + (origin.y - corner.y).abs()
+    (-matches.on_lines, -matches.in_style, distance, origin.x, origin.y)
+  }) else panic("the corner is in the list")
 
   spec least = rank(tally(fits, offset_to(best)), offset_to(best), corner)
-  prove tally(fits, offset_to(corner)) >= 0
+  prove tally(fits, offset_to(corner)).on_lines >= 0
+  prove tally(fits, offset_to(corner)).in_style >= 0
   prove every other: Offset { least <= rank(tally(fits, other), other, corner) } by {
-    if tally(fits, other) != 0 { prove origins.has(Point { x: other.x, y: other.y }) }
+    if tally(fits, other) != Fit { on_lines: 0, in_style: 0 } {
+      prove origins.has(Point { x: other.x, y: other.y })
+    }
+
     prove origins.has(corner)
   }
 
@@ -49,44 +54,52 @@ fn bottom_left(attempt: Drawing, view: View) -> Point? {
   Point { x: try starts.map(point => point.x).min(), y: try starts.map(point => point.y).min() }
 }
 
-spec fn tally(fits: Map<Point, Int>, origin: Offset) -> Int {
-  if not (is_int(origin.x) and is_int(origin.y)) { return 0 }
-  fits.get(Point { x: origin.x, y: origin.y }) else 0
+spec fn tally(fits: Map<Point, Matches>, origin: Offset) -> Fit {
+  if is_int(origin.x)
+      and is_int(origin.y)
+      and fits.get(Point { x: origin.x, y: origin.y }) is some(matches) {
+    return Fit { on_lines: matches.on_lines, in_style: matches.in_style }
+  }
+
+  Fit { on_lines: 0, in_style: 0 }
 }
 
-// An origin's fit is the number of wrong units that it saves. A drawn unit that it lays on a
-// correct one is no longer extra, and in the same style, the correct one is no longer a mistake
-// either.
-fn fit_by_origin(expected: Drawing, attempt: Drawing, view: View) -> Map<Point, Int> {
+// An origin that lays no drawn unit on a correct one is left out.
+fn fit_by_origin(expected: Drawing, attempt: Drawing, view: View) -> Map<Point, Matches> {
   claim every origin: Offset {
     tally(result, origin) == fit(expected, attempt, view, origin)
   }
 
-  var fits = Map<Point, Int>()
+  var fits = Map<Point, Matches>()
   drawn = attempt.only([view])
   units = expected.styles.keys().filter(unit => unit.view == view)
   for at, unit in units {
     invariant every origin: Offset {
-      tally(fits, origin) == units[..at].sum(done => unit_fit(expected, attempt, done, origin))
+      tally(fits, origin) == Fit {
+        on_lines: units[..at].sum(done => unit_fit(expected, attempt, done, origin).on_lines),
+        in_style: units[..at].sum(done => unit_fit(expected, attempt, done, origin).in_style),
+      }
     }
 
     (to, style) = (unit.first_point(), expected.style_at(unit))
     spec before = fits
     for drawn_unit, drawn_style in drawn.styles {
       invariant every origin: Offset {
+        (had, more) = (tally(before, origin), unit_fit(expected, attempt, unit, origin))
         tally(fits, origin)
-          == tally(before, origin)
-            + if landing(unit, origin) is some(later) and _rest.has(later) {
-              0
-            } else {
-              unit_fit(expected, attempt, unit, origin)
-            }
+          == if landing(unit, origin) is some(later) and _rest.has(later) {
+            had
+          } else {
+            Fit { on_lines: had.on_lines + more.on_lines, in_style: had.in_style + more.in_style }
+          }
       }
 
       if drawn_unit.direction != unit.direction { continue }
       from = drawn_unit.first_point()
       origin = Point { x: from.x - to.x, y: from.y - to.y }
-      fits.get_or_insert(origin, 0) += if style == drawn_style { 2 } else { 1 }
+      edit matches = fits.get_or_insert(origin, Matches {})
+      matches.on_lines += 1
+      if style == drawn_style { matches.in_style += 1 }
     }
   }
 

@@ -1,5 +1,4 @@
 import ./line_file
-import ./marking
 import ./projection { project }
 import ./samples { moved, random_solid, spoiled }
 
@@ -33,16 +32,25 @@ test "a view that's left out stays in place" {
   expect origin_of(step, "top visible 4,5 5,5") == "0,0"
 }
 
-test "no other origin leaves fewer units wrong" (seed: u32, slips: u32, view: View) {
+test "the origin has the most units on the lines, then the most in style, and then is the nearest" (
+  seed: u32,
+  slips: u32,
+  view: View,
+) {
   solid = random_solid(seed)
-  (correct, attempt) = (project(solid).only([view]), spoiled(solid, slips).only([view]))
-  var wrong = Map<Point, Int>()
+  correct = project(solid)
+  attempt = each(spoiled(solid, slips), project(random_solid(slips))).only([view])
+  corner = bottom_left(attempt, view) else in_place
+  var ranks = List<(Int, Int, Int, Int, Int)>()
   for x in -4..=6 {
     for y in -4..=6 {
-      origin = Point { x, y }
-      wrong[origin] = marking.mark(correct, slide(attempt, [origin; 3]), []).mistakes.size
+      slid = slide(attempt, [Point { x, y }; 3]).styles
+      on_lines = slid.count((unit, _) => correct.styles.has(unit))
+      in_style = slid.count((unit, style) => correct.style_at(unit) == style)
+      ranks.push((-on_lines, -in_style, (x - corner.x).abs() + (y - corner.y).abs(), x, y))
     }
   }
 
-  expect wrong.get(find_origin(correct, attempt, view)) == wrong.values().min()
+  expect ranks.min().map(best => Point { x: best.3, y: best.4 })
+    == find_origin(correct, attempt, view)
 }

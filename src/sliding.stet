@@ -71,22 +71,30 @@ pub spec fn is_bottom_left(drawing: Drawing, view: View, corner: Point) -> Bool 
     and (any unit, _ in drawing.styles { unit.view == view and up(unit) == corner.y })
 }
 
-pub spec fn unit_fit(expected: Drawing, attempt: Drawing, unit: Segment, origin: Offset) -> Int {
-  drawn = style_after(attempt, unit, origin)
-  if drawn is none { 0 } else if drawn == expected.styles.get(unit) { 2 } else { 1 }
+// The student's units that lie on the correct view's lines, and those of them in the right style.
+pub spec data Fit { on_lines: Int, in_style: Int }
+
+pub spec fn unit_fit(expected: Drawing, attempt: Drawing, unit: Segment, origin: Offset) -> Fit {
+  drawn = style_after(attempt, unit, origin) else return Fit { on_lines: 0, in_style: 0 }
+  Fit { on_lines: 1, in_style: if expected.styles.get(unit) == drawn { 1 } else { 0 } }
 }
 
 pub spec fn units_of(drawing: Drawing, view: View) -> [Segment] {
   drawing.styles.keys().filter(unit => unit.view == view)
 }
 
-pub spec fn fit(expected: Drawing, attempt: Drawing, view: View, origin: Offset) -> Int {
-  units_of(expected, view).sum(unit => unit_fit(expected, attempt, unit, origin))
+pub spec fn fit(expected: Drawing, attempt: Drawing, view: View, origin: Offset) -> Fit {
+  units = units_of(expected, view)
+  Fit {
+    on_lines: units.sum(unit => unit_fit(expected, attempt, unit, origin).on_lines),
+    in_style: units.sum(unit => unit_fit(expected, attempt, unit, origin).in_style),
+  }
 }
 
 // The lower an origin's rank, the better.
-pub spec fn rank(fit: Int, origin: Offset, corner: Point) -> (Int, Int, Int, Int) {
-  (-fit, (origin.x - corner.x).abs() + (origin.y - corner.y).abs(), origin.x, origin.y)
+pub spec fn rank(fit: Fit, origin: Offset, corner: Point) -> (Int, Int, Int, Int, Int) {
+  distance = (origin.x - corner.x).abs() + (origin.y - corner.y).abs()
+  (-fit.on_lines, -fit.in_style, distance, origin.x, origin.y)
 }
 
 pub spec fn beats_all(
@@ -141,6 +149,25 @@ pub proof fn best_origins_agree(
   }
 }
 
+// A view that has the right lines is marked from just where they were moved to.
+pub proof fn right_lines_are_found(
+  expected: Drawing,
+  attempt: Drawing,
+  view: View,
+  move: Offset,
+  origin: Offset,
+) {
+  require are_lines_moved(expected, attempt, view, move), is_best(expected, attempt, view, origin)
+
+  claim origin == move or (is_left_out(expected, view) and is_left_out(attempt, view))
+
+  units = units_of(expected, view)
+  prove every unit in units { unit_fit(expected, attempt, unit, move).on_lines == 1 }
+  prove every unit in units { unit_fit(expected, attempt, unit, origin).on_lines == 1 }
+
+  only_one_move_fits(expected, attempt, view, move, origin)
+}
+
 pub proof fn right_exactly_if_same(
   expected: Drawing,
   attempt: Drawing,
@@ -158,7 +185,7 @@ pub proof fn right_exactly_if_same(
     if is_moved(expected, attempt, view, move) { is_moved(expected, attempt, view, origin) }
   } by {
     if is_moved(expected, attempt, view, move) {
-      right_view_is_found(expected, attempt, view, move, origin)
+      right_lines_are_found(expected, attempt, view, move, origin)
     }
   }
 

@@ -45,25 +45,6 @@ proof fn fit_follows(
     == fit(expected, after, view, Offset { x: origin.x + move.x, y: origin.y + move.y })
 }
 
-// The right view is marked from just where it was moved to.
-proof fn right_view_is_found(
-  expected: Drawing,
-  attempt: Drawing,
-  view: View,
-  move: Offset,
-  origin: Offset,
-) {
-  require is_moved(expected, attempt, view, move), is_best(expected, attempt, view, origin)
-
-  claim is_moved(expected, attempt, view, origin)
-
-  units = units_of(expected, view)
-  prove every unit in units { unit_fit(expected, attempt, unit, move) == 2 }
-  prove every unit in units { unit_fit(expected, attempt, unit, origin) == 2 }
-
-  only_one_move_fits(expected, attempt, view, move, origin)
-}
-
 // Any other move would take one of the outermost units out of the view.
 proof fn only_one_move_fits(
   before: Drawing,
@@ -72,7 +53,7 @@ proof fn only_one_move_fits(
   move: Offset,
   other: Offset,
 ) {
-  require is_moved(before, after, view, move)
+  require are_lines_moved(before, after, view, move)
   require every unit in units_of(before, view) { style_after(after, unit, other) is not none }
 
   claim other == move or is_left_out(before, view)
