@@ -1,0 +1,60 @@
+#!/usr/bin/env python3
+"""Checks that the built program, $PROGRAM, soon finishes its search on plates with holes."""
+import itertools
+import os
+import resource
+import subprocess
+
+# This is processor time, so that a busy machine doesn't fail a run.
+MAX_SECONDS = 10
+NONE_FOUND = (
+    "No second solid found\n\nNo solid that differs by up to 3 cubes has the same three views.\n")
+
+
+def plate(size, axis, levels, holes):
+    """Returns a plate across an axis. `holes` has the positions of its holes along each axis."""
+    spans = [levels if each == axis else range(size) for each in range(3)]
+    return {cube for cube in itertools.product(*spans)
+            if not all(cube[each] in holes[each] for each in range(3) if each != axis)}
+
+
+def bracket(size, holes):
+    return {cube for axis in range(3) for cube in plate(size, axis, [0], [holes] * 3)}
+
+
+def as_text(cubes, size, steps=(1, 1, 1)):
+    """Positions count from the back left corner of the floor, or the other way for a step of -1."""
+    columns, rows, layers = (range(size)[::step] for step in steps)
+    return "\n".join(
+        "".join("".join(".#"[(x, y, z) in cubes] for x in columns) + "\n" for y in rows)
+        for z in layers)
+
+
+def limit_time():
+    resource.setrlimit(resource.RLIMIT_CPU, (MAX_SECONDS, MAX_SECONDS))
+
+
+def run(command, solid, *options):
+    with open("solid", "w") as file:
+        file.write(solid)
+    result = subprocess.run([os.environ["PROGRAM"], command, "solid", *options],
+                            capture_output=True, text=True, preexec_fn=limit_time)
+    assert result.returncode >= 0, f"{command} was stopped, with a limit of {MAX_SECONDS} s"
+    return result.returncode, result.stdout, result.stderr
+
+
+for size, holes in [(14, range(2, 13, 2)), (16, range(2, 15, 2)), (20, range(3, 16, 3)),
+                    (30, range(3, 28, 4))]:
+    print("a bracket of", size, flush=True)
+
+    # The three plates are alike, so turning a bracket only moves its corner.
+    for steps in itertools.product((1, -1), repeat=3):
+        solid = as_text(bracket(size, holes), size, steps)
+        assert run("ambiguity", solid) == (0, NONE_FOUND, ""), steps
+        code, sheet, warning = run("puzzle", solid)
+        assert (code, warning) == (0, "") and f"Layer {size}" in sheet, steps
+
+# With one cube moved out of its wall, the bracket has a second solid three changes away.
+dented = bracket(14, range(2, 13, 2)) ^ {(0, 1, 2), (1, 1, 2)}
+twin = dented ^ {(0, 0, 2), (1, 0, 2), (0, 1, 2)}
+assert run("ambiguity", as_text(dented, 14), "--bare") == (1, as_text(twin, 14), "")
