@@ -2,6 +2,7 @@
 """Checks that the built program, $PROGRAM, soon finishes its search on plates with holes."""
 import itertools
 import os
+import random
 import resource
 import subprocess
 
@@ -20,6 +21,23 @@ def plate(size, axis, levels, holes):
 
 def bracket(size, holes):
     return {cube for axis in range(3) for cube in plate(size, axis, [0], [holes] * 3)}
+
+
+def random_holes(rng, size, levels):
+    """Returns positions along an axis, which keep clear of the plate that's across it."""
+    spacing = rng.choice([2, 2, 2, 3, 4])
+    width = rng.choice([1, 1, spacing - 1])
+    return {at for at in range(1, size - 1)
+            if at % spacing < width and rng.random() < 0.9
+            and not levels.start - 1 <= at <= levels.stop}
+
+
+def random_plates(rng, size):
+    """Returns three plates that meet or cross, and whose holes line up."""
+    firsts = [rng.choice([0, 0, rng.randrange(size - 2)]) for _ in range(3)]
+    levels = [range(first, first + rng.choice([1, 1, 2, 3])) for first in firsts]
+    holes = [random_holes(rng, size, each) for each in levels]
+    return {cube for axis in range(3) for cube in plate(size, axis, levels[axis], holes)}
 
 
 def as_text(cubes, size, steps=(1, 1, 1)):
@@ -58,3 +76,10 @@ for size, holes in [(14, range(2, 13, 2)), (16, range(2, 15, 2)), (20, range(3, 
 dented = bracket(14, range(2, 13, 2)) ^ {(0, 1, 2), (1, 1, 2)}
 twin = dented ^ {(0, 0, 2), (1, 0, 2), (0, 1, 2)}
 assert run("ambiguity", as_text(dented, 14), "--bare") == (1, as_text(twin, 14), "")
+
+# The bracket with the most holes comes first, and then other solids of its kind.
+rng = random.Random(1)
+for number in range(13):
+    print("solid", number, flush=True)
+    cubes = random_plates(rng, 30) if number else bracket(30, range(2, 29, 2))
+    assert run("ambiguity", as_text(cubes, 30, rng.choices((1, -1), k=3))) == (0, NONE_FOUND, "")
