@@ -29,7 +29,9 @@ Sheets are text, or with `--svg` a page to print, which adds a picture of the so
 
 The exit code is 1 if an attempt or an answer isn't correct or a second solid is found, 2 for bad input, 3 if the output couldn't be written, 141 if its reader closed the pipe, and otherwise 0.
 
-Three changes take a second or two on a solid of 30 cubes each way. Each further change multiplies the time, so that 12 can take ten seconds on a solid of 5 cubes each way, and many more may never finish.
+Three changes take up to about three seconds on a solid of 30 cubes each way, such as a block or a bracket with holes, whichever way it's turned. Nothing is printed until the search ends, and it never gives up. It's known to be slow in two cases:
+- **A long, thin, winding solid that can be cut in many places without changing a view.** A rod that's folded up and down to fill 30 cubes each way, between walls with holes, can take more than three minutes.
+- **More changes.** Each multiplies the time. Four can take 20 seconds at 30 cubes each way, 12 can take 40 seconds at 5 each way, and many more may never finish.
 
 ## Marking a view wherever it's drawn
 With `--anywhere`, `mark` and `class` mark each view as if it had been drawn in the right place. Each is slid as a whole, by whole units, and is never turned or mirrored. Every point of an attempt still has to be on the grid, and `--puzzle` is refused.
@@ -97,6 +99,7 @@ The proofs are about calls that finish, and say nothing of how long they take. T
 - The class's table and CSV, the `./` before a name, the order of common mistakes that tie, and stopping at ten.
 - The kind that's named for each mistake, and the wording of a row of `lines`.
 - The sheets, as text and as SVG. Tests read the views, the layers, the score and the corrections back from what's printed.
+- That three changes take under ten seconds on brackets and crossed plates with holes, of up to 30 cubes each way.
 - The picture of the solid, which is compared with what rays to the eye would show.
 
 The definitions that the proofs use could be wrong too, so the views are also compared with a model in space, sliding with trying every place, and the search with brute force. That includes every ambiguous solid that fits in 3 by 2 by 3 cubes, and about 100 solids of 4 or 5 cubes each way, some of them up to five changes from a second solid.

@@ -2,14 +2,15 @@
 //
 // Adding or removing a cube only changes lines on its own outline. So after a first change, a line
 // that has gone wrong can only be mended by a cube in one of the two columns beside it, and the
-// search tries just those. It stays within the solid's bounds, since the views fix them.
+// search tries just those. If every line is right but the cubes are in pieces, it tries just the
+// places around one piece. It stays within the solid's bounds, since the views fix them.
 part proofs/ambiguity
 
 import ./drawing { Direction, Drawing, Segment, View }
 import ./edges { borders, have_same_views, true_line }
 import ./projection { line_at, outline, project }
-import ./shape { changes_between, differences, have_same_cubes, is_one_piece }
-import ./solid { Bounds, Cube, Solid }
+import ./shape { changes_between, differences, have_same_cubes, is_one_piece, share_a_face }
+import ./solid { Bounds, Cube, Solid, neighbors }
 
 // Whether `other` is a different solid, in one piece, that has the same views.
 pub spec fn is_second_solid(solid: Solid, other: Solid) -> Bool {
@@ -45,6 +46,7 @@ pub fn second_solid(solid: Solid, max_changes: Int) -> Solid? {
 type Search {
   target: Drawing,
   candidate: Solid,
+  changed: List<Cube> = [],  // where the candidate differs from the original
 
   // The places that have been changed, and those whose change has been tried in full. Leaving them
   // alone means that no set of changes is tried in two orders.
@@ -73,29 +75,25 @@ fn propose(solid: Solid, max_changes: Int) -> Solid? {
     }
 
     proof nothing_is_lost(search, start, changes)
-    if search.try_changes([], changes) { return search.candidate }
+    proof some_change_is_in_bounds(search, places, changes)
+    if search.try_changes(places, [], changes) { return search.candidate }
   }
 
   none
 }
 
 // Returns true if up to `changes` more changes make the candidate fit, and otherwise leaves it as
-// it was. `wrong` has the segments where it now differs from the target.
-fn Search.try_changes(edit self, wrong: [Segment], changes: Int) -> Bool {
+// it was. The next is at one of `places`, and `wrong` has the segments that differ from the target.
+fn Search.try_changes(edit self, places: [Cube], wrong: [Segment], changes: Int) -> Bool {
   proved require lists_what_is_wrong(wrong, @candidate, @target) and changes >= 1
+  proved require every goal: Solid {
+    if is_near(self, goal, changes) { has_change_at(self, goal, places) }
+  }
 
   claim has_same_task(self, old self)
   claim if result { can_reach(old self, @candidate, changes) } else { is_restored(self, old self) }
   claim result or every goal: Solid { not can_reach(old self, goal, changes) }
 
-  // With no line to mend, the candidate is the original or is in pieces, and any change may help.
-  places = if wrong.first() is some(segment) {
-    @places_beside(segment)
-  } else {
-    @candidate.bounds.places()
-  }
-
-  proof some_place_leads_there(self, wrong, places, changes)
   var tried = List<Cube>()
   for at, place in places {
     invariant has_same_task(self, old self) and have_same_cubes(@candidate, old @candidate)
@@ -149,6 +147,7 @@ fn Search.try_place(edit self, place: Cube, wrong: [Segment], changes_left: Int)
   }
 
   @candidate.toggle(place)
+  @changed.push(place)
   proof other_lines_stay(old @candidate, @candidate, place)
   for at, segment in touched {
     invariant still_wrong.all_distinct(other => other)
@@ -161,12 +160,12 @@ fn Search.try_place(edit self, place: Cube, wrong: [Segment], changes_left: Int)
   }
 
   proof after_a_change(old self, self, place, still_wrong, changes_left)
-  if still_wrong.is_empty() and @candidate.loose_cube() is none { return true }
-  if changes_left >= max(fewest_changes(still_wrong), 1)
-      and @try_changes(still_wrong, changes_left) {
-    return true
+  if changes_left >= fewest_changes(still_wrong) {
+    places = @places_to_mend(still_wrong) else return true
+    if changes_left >= 1 and @try_changes(places, still_wrong, changes_left) { return true }
   }
 
+  _ = @changed.pop()
   @candidate.toggle(place)
   false
 }
@@ -189,6 +188,49 @@ fn fewest_changes(wrong: [Segment]) -> Int {
   }
 
   most.ceil_div(2)
+}
+
+// Returns none if the candidate fits, and otherwise some places, of which one has to change.
+fn Search.places_to_mend(self, wrong: [Segment]) -> List<Cube>? {
+  proved require lists_what_is_wrong(wrong, @candidate, @target)
+
+  claim (result is none) == fits(@candidate, @target)
+  claim if result is some(places) {
+    every goal: Solid {
+      if is_goal(self, goal) { has_change_at(self, goal, places) }
+    }
+  }
+
+  segment = wrong.first() else return @places_to_join()
+  places = @places_beside(segment)
+  proof some_change_borders(self, segment, places)
+  places
+}
+
+// Returns none if the candidate is in one piece. Otherwise a cube of one piece and a cube of
+// another can only both stay if a gap beside the first piece is filled.
+fn Search.places_to_join(self) -> List<Cube>? {
+  claim (result is none) == is_one_piece(@candidate)
+  claim if result is some(places) {
+    every goal: Solid {
+      if is_goal(self, goal) { has_change_at(self, goal, places) }
+    }
+  }
+
+  // The original was in one piece, so every piece is at a change or beside one.
+  piece = @candidate.small_piece(@changed + @changed.flat_map(place => neighbors(place)))
+  outside = try @candidate.cube_outside(piece)
+  places = @places_around(piece) + [piece.key_at(0), outside]
+  proof some_change_joins(self, piece, piece.key_at(0), outside, places)
+  places
+}
+
+fn Search.places_around(self, piece: Set<Cube>) -> List<Cube> {
+  claim surrounds(result, piece, @candidate.bounds)
+
+  piece.keys()
+    .flat_map(cube => neighbors(cube))
+    .filter(place => @candidate.bounds.holds(place) and not piece.has(place))
 }
 
 fn Search.places_beside(self, segment: Segment) -> List<Cube> {

@@ -47,6 +47,13 @@ pub spec fn is_joined(solid: Solid, one: Cube, other: Cube) -> Bool {
   }
 }
 
+// Whether `part` is a cube of the solid and all that's joined to it.
+pub spec fn is_piece(solid: Solid, part: Set<Cube>) -> Bool {
+  comes_away(solid, part) and any start in part {
+    every cube in part { solid.cubes.has(cube) and is_joined(solid, start, cube) }
+  }
+}
+
 pub spec fn is_one_piece(solid: Solid) -> Bool {
   every one in solid.cubes {
     every other in solid.cubes { is_joined(solid, one, other) }

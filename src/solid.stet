@@ -1,7 +1,7 @@
 // A solid made of unit cubes. x runs from left to right, y from front to back, and z upward.
 import ./shape {
-  changes_between, comes_away, differ_only_at, is_joined, is_moved, is_one_piece, is_tight,
-  share_a_face,
+  changes_between, comes_away, differ_only_at, is_joined, is_moved, is_one_piece, is_piece,
+  is_tight, share_a_face,
 }
 
 pub data Cube { x: Int, y: Int, z: Int }
@@ -92,11 +92,36 @@ pub fn Solid.loose_cube(self) -> Cube? {
 
   if @cubes.is_empty() { return none }
 
+  @cube_outside(@joined_to(@cubes.key_at(0), Int.max_value()))
+}
+
+// Returns the first cube that isn't in `part`.
+pub fn Solid.cube_outside(self, part: Set<Cube>) -> Cube? {
+  claim match result {
+    some(cube) => @cubes.has(cube) and not part.has(cube)
+    none => every cube in @cubes { part.has(cube) }
+  }
+
+  for cube in @cubes {
+    if not part.has(cube) { return cube }
+  }
+
+  none
+}
+
+// Returns the piece that has `start`, but stops early once it has more than `limit` cubes.
+fn Solid.joined_to(self, start: Cube, limit: Int) -> Set<Cube> {
+  proved require @cubes.has(start)
+
+  claim result.has(start)
+  claim every cube in result { @cubes.has(cube) and is_joined(self, start, cube) }
+  claim result.size > limit or comes_away(self, result)
+
   // A Set keeps its order, so this one is also the queue of cubes to visit.
-  var reached = Set.of([@cubes.key_at(0)]), visited = 0
-  while visited < reached.size {
-    invariant reached.has(@cubes.key_at(0))
-    invariant every cube in reached { @cubes.has(cube) and is_joined(self, @cubes.key_at(0), cube) }
+  var reached = Set.of([start]), visited = 0
+  while visited < reached.size <= limit {
+    invariant reached.has(start)
+    invariant every cube in reached { @cubes.has(cube) and is_joined(self, start, cube) }
     invariant 0 <= visited <= reached.size
     invariant every at in 0..visited {
       every cube in @cubes {
@@ -107,10 +132,7 @@ pub fn Solid.loose_cube(self) -> Cube? {
     spec before = reached
     for at, neighbor in neighbors(reached.key_at(visited)) {
       invariant before.keys().is_prefix_of(reached.keys())
-      invariant every cube in reached {
-        @cubes.has(cube) and is_joined(self, @cubes.key_at(0), cube)
-      }
-
+      invariant every cube in reached { @cubes.has(cube) and is_joined(self, start, cube) }
       invariant every cube in neighbors(before.key_at(visited))[..at] {
         if @cubes.has(cube) { reached.has(cube) }
       }
@@ -121,11 +143,29 @@ pub fn Solid.loose_cube(self) -> Cube? {
     visited += 1
   }
 
-  prove comes_away(self, reached)
-  @cubes.keys().first_where(cube => not reached.has(cube))
+  reached
 }
 
-fn neighbors(cube: Cube) -> [Cube; 6] {
+// Returns a piece that has the first cube, or a cube at one of these places. It looks equally far
+// from each, so its size and the time go by the smallest such piece, and not by the whole solid.
+pub fn Solid.small_piece(self, places: [Cube]) -> Set<Cube> {
+  require not @cubes.is_empty()
+
+  claim is_piece(self, result)
+
+  starts = places.filter(place => @has(place)) + [@cubes.key_at(0)]
+  var limit = 1
+  loop {
+    for start in starts {
+      piece = @joined_to(start, limit)
+      if piece.size <= limit { return piece }
+    }
+
+    limit *= 2
+  }
+}
+
+pub fn neighbors(cube: Cube) -> [Cube; 6] {
   claim every other: Cube { result.has(other) == share_a_face(cube, other) }
 
   [

@@ -28,3 +28,10 @@ test "the distance counts cubes that are added and cubes that are removed" (one:
   expect numbered_solid(bounds, one).distance(numbered_solid(bounds, other))
     == (one ^ other).count_ones()
 }
+
+test "a small piece is found before a large one, if one of the places is in it" {
+  row = List.filled_by(9, x => Cube { x, y: 0, z: 0 })
+  solid = Solid.of(row.filter(cube => cube.x != 6))
+  expect solid.small_piece(row[5..8]) == Set.of(row[7..])
+  expect solid.small_piece([row[6]]) == Set.of(row[..6])
+}

@@ -22,10 +22,16 @@ spec fn is_changed(search: Search, goal: Solid, place: Cube) -> Bool {
   search.candidate.cubes.has(place) != goal.cubes.has(place)
 }
 
+spec fn has_change_at(search: Search, goal: Solid, places: [Cube]) -> Bool {
+  any place in places { is_changed(search, goal, place) }
+}
+
+spec fn is_goal(search: Search, goal: Solid) -> Bool {
+  fits(goal, search.target) and every cube in goal.cubes { search.candidate.bounds.holds(cube) }
+}
+
 spec fn is_near(search: Search, goal: Solid, changes: Int) -> Bool {
-  fits(goal, search.target)
-    and (every cube in goal.cubes { search.candidate.bounds.holds(cube) })
-    and 1 <= changes_between(search.candidate, goal) <= changes
+  is_goal(search, goal) and 1 <= changes_between(search.candidate, goal) <= changes
 }
 
 // Whether the goal is up to this many changes away, and none of them is at a settled place.
@@ -241,27 +247,58 @@ proof fn nothing_is_lost(now: Search, before: Search, changes: Int) {
   }
 }
 
-// Whether the places are those in the bounds where a change could mend the first wrong line.
-spec fn could_help(places: [Cube], bounds: Bounds, wrong: [Segment]) -> Bool {
-  every place: Cube {
-    places.has(place) == (bounds.holds(place) and (wrong.is_empty() or borders(place, wrong[0])))
+// The first change may be at any place.
+proof fn some_change_is_in_bounds(search: Search, places: [Cube], changes: Int) {
+  require every place: Cube { places.has(place) == search.candidate.bounds.holds(place) }
+
+  claim every goal: Solid {
+    if is_near(search, goal, changes) { has_change_at(search, goal, places) }
+  } by {
+    prove places.has(differences(search.candidate, goal)[0])
   }
 }
 
-// Every goal has a change at one of the places that are tried.
-proof fn some_place_leads_there(search: Search, wrong: [Segment], places: [Cube], changes: Int) {
-  require lists_what_is_wrong(wrong, search.candidate, search.target)
-  require could_help(places, search.candidate.bounds, wrong)
+// Every goal has a change beside a line that's wrong.
+proof fn some_change_borders(search: Search, segment: Segment, places: [Cube]) {
+  require is_wrong(search.candidate, search.target, segment)
+  require every place: Cube {
+    places.has(place) == (search.candidate.bounds.holds(place) and borders(place, segment))
+  }
 
   claim every goal: Solid {
-    if is_near(search, goal, changes) {
-      any place in places { is_changed(search, goal, place) }
-    }
+    if is_goal(search, goal) { has_change_at(search, goal, places) }
   } by {
-    if wrong.is_empty() {
-      prove places.has(differences(search.candidate, goal)[0])
-    } else {
-      edges.only_bordering_cubes_change_a_line(search.candidate, goal, wrong[0])
+    edges.only_bordering_cubes_change_a_line(search.candidate, goal, segment)
+  }
+}
+
+// Whether `places` has every place in the bounds that's just outside the piece.
+spec fn surrounds(places: [Cube], piece: Set<Cube>, bounds: Bounds) -> Bool {
+  every cube in piece {
+    every place: Cube {
+      if share_a_face(cube, place) and bounds.holds(place) { piece.has(place) or places.has(place) }
+    }
+  }
+}
+
+// Unless a goal has a cube just outside a piece, that piece comes away from the goal too.
+proof fn some_change_joins(
+  search: Search,
+  piece: Set<Cube>,
+  inside: Cube,
+  outside: Cube,
+  places: [Cube],
+) {
+  require shape.is_piece(search.candidate, piece), surrounds(places, piece, search.candidate.bounds)
+  require piece.has(inside), search.candidate.cubes.has(outside) and not piece.has(outside)
+  require places.has(inside) and places.has(outside)
+
+  claim every goal: Solid {
+    if is_goal(search, goal) { has_change_at(search, goal, places) }
+  } by {
+    if not has_change_at(search, goal, places) {
+      prove shape.comes_away(goal, piece)
+      prove shape.is_joined(goal, inside, outside)
     }
   }
 }
@@ -269,7 +306,7 @@ proof fn some_place_leads_there(search: Search, wrong: [Segment], places: [Cube]
 // At first, every second solid is a goal. It never takes more changes than there are places.
 proof fn every_second_solid_is_a_goal(solid: Solid, search: Search, places: [Cube]) {
   require identical(search.candidate, solid), lists_what_is_wrong([], solid, search.target)
-  require could_help(places, solid.bounds, [])
+  require every place: Cube { places.has(place) == solid.bounds.holds(place) }
 
   claim every other: Solid {
     if is_second_solid(solid, other) {
