@@ -725,6 +725,23 @@ test "only --csv guards a name that a spreadsheet would run" with scenarios {
   })
 }
 
+test "--csv guards a name that starts with a blank" with scenarios {
+  with_tool(() => {
+    write_file("cube", "#\n")
+    (name, field) = each(
+      (" =1+1", "./ =1+1"),
+      ("\t=1+1", "./\t=1+1"),
+      ("\n=1+1", "\"./\n=1+1\""),
+      ("\r=1+1", "\"./\r=1+1\""),
+      (" ann", "./ ann"),
+      ("a =1", "a =1"),
+    )
+    write_file(name, "front visible 0,0 1,0 1,1 0,1 0,0\n")
+    expect run_command("class cube '{name}' --given top --given side --csv")
+      == CommandResult { stdout: "{gradebook.lines()[0]}\n{field},4,4,,,,,0,0,4,4,correct\n" }
+  })
+}
+
 const channel_results = """
   Class results
 
