@@ -26,3 +26,14 @@ test "a name is guarded just if it starts like a formula" {
     expect csv_row(name) == "{name},,,,,,,,,,,refused\n"
   }
 }
+
+test "a spreadsheet that trims its fields finds no formula, and the field still names the file" {
+  symbols = ["", " ", "\t", "\r", "\n", "=", "+", "-", "@", ",", "\"", "a"]
+  start = "{each(symbols)}{each(symbols)}"
+  for symbol in symbols {
+    name = "{start}{symbol}1"
+    [row] = csv.rows(csv_row(name), ',') else panic("a file has one row")
+    expect row[0] == name or row[0] == "./{name}"
+    expect not row.any(field => field.trim().get(0) is some('=' | '+' | '-' | '@'))
+  }
+}
