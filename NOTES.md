@@ -1,5 +1,8 @@
 # Notes
 
+## Open question
+- Should `--csv` also guard a name that starts with another kind of blank, such as a no-break space or a form feed? A spreadsheet might trim those too. The owner named only a space, a tab, CR and LF, so for now the others get no `./`.
+
 ## Rules that must always hold
 1. Every edge of the solid is in each view that sees it from the side, and no line is drawn between cubes that form one flat face.
 2. An edge that I can see is solid, even if a hidden one lies behind it. A line is dashed only if all of its edges are hidden.
@@ -42,4 +45,4 @@
 - Common mistakes of one view and count are in this order: missing visible, missing hidden, should be solid, should be dashed, extra. Then horizontals go from the bottom up, and verticals from left to right.
 - The class's table lines up by width on a terminal. It shows a control character in a file's name, such as a line break, as U+FFFD, and leaves out invisible direction marks.
 - `-` or an empty argument in place of a FILE is a mistake in the command line, so `class` marks nothing.
-- `--csv` writes `./` before a name that starts with `=`, `+`, `-` or `@`, even if the file was refused. The text table and the messages have the name as it was given.
+- `--csv` writes `./` before a name that starts with `=`, `+`, `-`, `@`, a space, a tab, CR or LF, even if the file was refused. The text table and the messages have the name as it was given.

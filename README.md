@@ -51,7 +51,7 @@ Common mistakes follow the table: the lines where two or more files have the sam
 
 A file that `mark` would refuse gets its message on standard error, and counts in neither the number marked nor the common mistakes. The others are still marked. `class` then exits with 2. The results are only text, so `--svg` is refused.
 
-With `--csv`, a name that starts with `=`, `+`, `-` or `@` is written with `./` before it, so that a spreadsheet doesn't run it as a formula.
+With `--csv`, a name that starts with `=`, `+`, `-`, `@`, a space, a tab, CR or LF is written with `./` before it, inside any quotes, so that a spreadsheet doesn't run it as a formula. Import the table with only the comma as its separator, since a name isn't quoted for a semicolon, a tab or a space.
 
 ## The files
 A **solid** is its layers from the bottom up, with a blank line between them. Each is seen from above, so its last row is the front. `#` is a cube and `.` is a gap. The layers are all the same size, and the cubes are joined face to face in one piece. This is a step:
@@ -70,6 +70,8 @@ An **answer** to a puzzle is written like a solid, with exactly the layers, rows
 All three are UTF-8 text whose lines end with LF or CR LF, and in which `//` starts a comment. An attempt may have comments anywhere, and any indents. A solid or an answer has two limits, and is refused if it breaks either:
 - A line that's only a comment can't stand between two rows that have no blank line between them. Only a blank line separates layers.
 - Every row is indented exactly like the file's first row, with the same spaces and tabs. Use `.` for a gap. The indent of a comment or a blank line doesn't matter.
+
+An empty attempt is a blank paper: it scores 0 and counts as a student. A file that's cut short after a whole line or layer can't be told from a whole one.
 
 ## How far you can trust it
 **Proved,** for every solid and every drawing. A *unit* is a piece of line one grid square long. src/edges.stet, src/shape.stet and src/sliding.stet define the other words.

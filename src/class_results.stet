@@ -66,9 +66,14 @@ fn list_common_mistakes(papers: [Paper]) -> Text {
 const csv_header =
   "file,front,front_of,top,top_of,side,side_of,hidden,hidden_of,total,total_of,result"
 
-// A spreadsheet would run some names as formulas. With `./` before it, one still names its file.
+// A spreadsheet would run some names as formulas, and may trim their blanks first. With `./` before
+// it, one still names its file.
 fn spreadsheet_name(name: Str) -> Text {
-  if name.get(0) is some('=' | '+' | '-' | '@') { "./{name}" } else { name }
+  if name.get(0) is some('=' | '+' | '-' | '@' | ' ' | '\t' | '\r' | '\n') {
+    "./{name}"
+  } else {
+    name
+  }
 }
 
 // Each score is two fields, since a spreadsheet takes 8/10 for a date.

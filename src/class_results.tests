@@ -5,7 +5,11 @@ fn csv_row(name: Str) -> Text {
 test "a name is quoted if it has a comma, a double quote or a line break" {
   symbols = ["", "a", "é", " ", "\t", "'", ";", "=", "#", "\u{feff}", ",", "\"", "\n", "\r"]
   name = "{each(symbols)}{each(symbols)}x{each(symbols)}"
-  guarded = if name.starts_with("=") { "./{name}" } else { name }
+  guarded = if ["=", " ", "\t", "\r", "\n"].any(start => name.starts_with(start)) {
+    "./{name}"
+  } else {
+    name
+  }
 
   // The only other that's quoted starts with a byte-order mark, which a reader might drop.
   field = if name.bytes.any(byte => byte is ',' | '"' | '\n' | '\r')
@@ -18,8 +22,8 @@ test "a name is quoted if it has a comma, a double quote or a line break" {
   expect csv_row(name) == "{field},,,,,,,,,,,refused\n"
 }
 
-test "a name is guarded just if it starts like a formula" {
-  sign = each("=", "+", "-", "@")
+test "a name is guarded just if it starts like a formula, or with a blank" {
+  sign = each("=", "+", "-", "@", " ", "\t")
   expect csv_row(sign) == "./{sign},,,,,,,,,,,refused\n"
   expect csv_row("{sign}1,2").starts_with("\"./{sign}1,2\",")
   for name in ["", "a{sign}1", "./{sign}1", "/{sign}1"] {
