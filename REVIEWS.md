@@ -1,4 +1,5 @@
 # Reviews
+Both bugs below have since been fixed, and README.md has the owner's answers to the three questions.
 
 ## 2027-01-08, at aa66448
 One bug, in `--anywhere`. No attempt or answer got the wrong verdict.
