@@ -296,10 +296,7 @@ proof fn some_change_joins(
   claim every goal: Solid {
     if is_goal(search, goal) { has_change_at(search, goal, places) }
   } by {
-    if not has_change_at(search, goal, places) {
-      prove shape.comes_away(goal, piece)
-      prove shape.is_joined(goal, inside, outside)
-    }
+    if not has_change_at(search, goal, places) { prove shape.comes_away(goal, piece) }
   }
 }
 
