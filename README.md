@@ -29,8 +29,9 @@ Sheets are text, or with `--svg` a page to print, which adds a picture of the so
 
 The exit code is 1 if an attempt or an answer isn't correct or a second solid is found, 2 for bad input, 3 if the output couldn't be written, 141 if its reader closed the pipe, and otherwise 0.
 
-Three changes take up to about three seconds on a solid of 30 cubes each way, such as a block or a bracket with holes, whichever way it's turned. Nothing is printed until the search ends, and it never gives up. It's known to be slow in two cases:
+Three changes take up to about three seconds on a solid of 30 cubes each way, such as a block or a bracket with holes, whichever way it's turned. Nothing is printed until the search ends, and it never gives up. It's known to be slow in three cases:
 - **A long, thin, winding solid that can be cut in many places without changing a view.** A rod that's folded up and down to fill 30 cubes each way, between walls with holes, can take more than three minutes.
+- **A much larger solid.** A bracket of 60 cubes each way, with a hole at every other place, takes about 45 seconds.
 - **More changes.** Each multiplies the time. Four can take 20 seconds at 30 cubes each way, 12 can take 40 seconds at 5 each way, and many more may never finish.
 
 ## Marking a view wherever it's drawn
