@@ -1,12 +1,9 @@
 # Notes
 
-## Open question
-- Should `--csv` also guard a name that starts with another kind of blank, such as a no-break space or a form feed? A spreadsheet might trim those too. The owner named only a space, a tab, CR and LF, so for now the others get no `./`.
-
 ## Rules that must always hold
 1. Every edge of the solid is in each view that sees it from the side, and no line is drawn between cubes that form one flat face.
 2. An edge that I can see is solid, even if a hidden one lies behind it. A line is dashed only if all of its edges are hidden.
-3. My line counts the same whether I draw it whole or in parts, in any order and from either end.
+3. My line counts the same whether I draw it whole or in parts, once or twice, in any order and from either end.
 4. I get full marks exactly when my lines are the right ones, and every correction is a real mistake of mine.
 5. A second solid is really a different solid, in one piece, and has exactly the same three views.
 6. If I'm told that no second solid is within some number of changes, there is none.
@@ -15,34 +12,30 @@
 9. My answer to a puzzle is correct exactly when it's in one piece and has the puzzle's three views, whether or not it's the teacher's solid.
 10. My row in the class's table has the score and verdict that `mark` gives my file alone, whatever the other files hold, and my views' scores add up to my total.
 11. A common mistake's count is exactly the number of marked files that have that mistake, at every unit of its line.
-12. With `--anywhere`, moving a whole view to another place on the grid changes neither my score nor my corrections.
-13. With `--anywhere`, my attempt is correct exactly when each marked view is the right one, wherever it sits.
-14. With `--anywhere`, if my view has exactly the right lines, in whatever styles and wherever it sits, I get only a correction of style for each unit in the wrong one.
+12. With `--anywhere`, moving a whole view to another place on the grid changes neither my score nor my corrections, and my attempt is correct exactly when each marked view is the right one, wherever it sits.
+13. With `--anywhere`, if my view has exactly the right lines, in whatever styles and wherever it sits, I get only a correction of style for each unit in the wrong one.
 
 ## Other rules
+### Solids and sheets
 - A solid may have overhangs and sealed hollows.
-- Empty rows, columns and layers around a solid are dropped, so its lowest cubes are always in layer 1. A puzzle's sheet has the size that's left, and nothing is dropped from an answer to it.
-- The side view is from the right.
+- Empty rows, columns and layers around a solid are dropped, so its lowest cubes are always in layer 1. A puzzle's sheet has the size that's left.
 - Where two cubes meet only along an edge, that edge is drawn.
 - A student's grid is square, and two units larger than the solid's longest side, so that it doesn't show a view's proportions.
-- Without `--anywhere`, a view is marked where it's drawn on that grid. The correct one has its left and bottom edges on the 0 lines.
-- With `--anywhere`, if several places tie both for units on the lines and for units in the right style, a view is marked from the one that's nearest to its own bottom left corner, counting across plus up. After that it's the leftmost, and then the lowest.
-- The point that a view is marked from may be off the grid, such as `-1,0` if the view's left part is missing.
-- If a slid view has an extra line off the grid, the corrections' grids all grow, and stay square, to show it.
-- A line's parts end on points of that grid, and an attempt with any other point, such as `0.5,0`, is refused.
-- An attempt is refused, and not marked, if a line is slanted or has no length. Its words can be in capitals.
-- If a student draws a line both solid and dashed, it counts as solid. Drawing a line twice changes nothing.
-- The score is the units of line that are right, out of the correct drawing's units plus the student's extra ones. A unit in the wrong style earns nothing.
-- A view that an attempt leaves out is marked as all missing, unless it was given. Lines in a given view are ignored.
-- A second solid is any other set of cubes in the same position, even if it's the first one turned or mirrored. Only one is shown, even if several are equally near.
-- A search never gives up, however long it takes.
-- A puzzle that has a second answer is still printed, and its sheet is the same whatever `--changes` is.
-- If `puzzle` was asked for more than three changes, its warning has `--changes N` with that number, to pass to `ambiguity`.
 - A sheet needn't fit a page. Text may be over 80 columns wide, and an SVG sheet is one page that's scaled to fit, however small that prints.
-- An answer with one row or layer of the wrong size is refused with the puzzle's size too, and so is an empty file.
+
+### Attempts
+- An attempt is refused, and not marked, if a line is slanted, has no length, or has a point that isn't one of the grid's, such as `0.5,0`. Its words can be in capitals.
+- A view that an attempt leaves out is marked as all missing, unless it was given.
+- With `--anywhere`, the point that a view is marked from may be off the grid, such as `-1,0` if the view's left part is missing.
+
+### Puzzles and second solids
+- A second solid is any other set of cubes in the same position, even if it's the first one turned or mirrored. Only one is shown, even if several are equally near.
+- A puzzle that has a second answer is still printed, and its sheet is the same whatever `--changes` is. If that's more than three, the warning has `--changes N` with that number, to pass to `ambiguity`.
+- The refusal of an answer of the wrong size gives the puzzle's size, even if just one row or layer is wrong, or the file is empty.
 - An answer in several pieces is `in pieces` whether or not its lines are right. One with no cubes is `not yet`.
+
+### Classes
 - A file that's named twice has two rows, and counts as two students.
 - Common mistakes of one view and count are in this order: missing visible, missing hidden, should be solid, should be dashed, extra. Then horizontals go from the bottom up, and verticals from left to right.
 - The class's table lines up by width on a terminal. It shows a control character in a file's name, such as a line break, as U+FFFD, and leaves out invisible direction marks.
 - `-` or an empty argument in place of a FILE is a mistake in the command line, so `class` marks nothing.
-- `--csv` writes `./` before a name that starts with `=`, `+`, `-`, `@`, a space, a tab, CR or LF, even if the file was refused. The text table and the messages have the name as it was given.

@@ -25,7 +25,9 @@ Build it with `stet build -o tmp/threeview`, and then try:
 | `class SOLID FILE...` | A table of a whole class's scores, and its common mistakes. Each file is marked as `mark` would with the same `--given`, `--anywhere` or `--puzzle`. `--csv` prints only the table, for a gradebook, with two fields for each score. |
 | `ambiguity SOLID` | The nearest second solid, found by adding or removing up to three cubes, or `--changes N`. `--bare` prints just that solid, as a solid file. |
 
-Sheets are text, or with `--svg` a page to print, which adds a picture of the solid. `--first-angle` changes the layout from third angle.
+Sheets are text, or with `--svg` a page to print, which adds a picture of the solid. `--first-angle` changes the layout from third angle. The side view is from the right.
+
+A view is marked where it's drawn, and the correct one has its left and bottom edges on the 0 lines. A unit of line in the wrong style earns nothing.
 
 The exit code is 1 if an attempt or an answer isn't correct or a second solid is found, 2 for bad input, 3 if the output couldn't be written, 141 if its reader closed the pipe, and otherwise 0.
 
@@ -37,9 +39,9 @@ Three changes take up to about three seconds on a solid of 30 cubes each way, su
 ## Marking a view wherever it's drawn
 With `--anywhere`, `mark` and `class` mark each view as if it had been drawn in the right place. Each is slid as a whole, by whole units, and is never turned or mirrored. Every point of an attempt still has to be on the grid, and `--puzzle` is refused.
 
-A view is marked from the place where most of its units lie on the correct view's lines, in either style. Among such places it's the one with most units in the right style, and then the one that's nearest to the view's own bottom left corner. This holds even if another place would score more. A view with mistakes may be marked from another place than the student meant, so one more slip can keep a shared mistake out of the common ones.
+A view is marked from the place where most of its units lie on the correct view's lines, in either style. Among such places it's the one with most units in the right style, and then the one that's nearest to the view's own bottom left corner, counting across plus up. After that it's the leftmost, and then the lowest. This holds even if another place would score more. A view with mistakes may be marked from another place than the student meant, so one more slip can keep a shared mistake out of the common ones.
 
-Corrections, their letters on the sheet and common mistakes use the correct drawing's numbers, so an extra line to the left of a view or below it has negative ones. After the score, `mark` has a line for each view that was slid:
+Corrections, their letters on the sheet and common mistakes use the correct drawing's numbers, so an extra line to the left of a view or below it has negative ones. If such a line is off the grid, the grids all grow, and stay square, to show it. After the score, `mark` has a line for each view that was slid:
 
     Your front view is marked from 1,2, as if that were 0,0.
 
@@ -52,7 +54,7 @@ Common mistakes follow the table: the lines where two or more files have the sam
 
 A file that `mark` would refuse gets its message on standard error, and counts in neither the number marked nor the common mistakes. The others are still marked. `class` then exits with 2. The results are only text, so `--svg` is refused.
 
-With `--csv`, a name that starts with `=`, `+`, `-`, `@`, a space, a tab, CR or LF is written with `./` before it, inside any quotes, so that a spreadsheet doesn't run it as a formula. Import the table with only the comma as its separator, since a name isn't quoted for a semicolon, a tab or a space.
+With `--csv`, a name that starts with `=`, `+`, `-`, `@`, a space, a tab, CR or LF is written with `./` before it, inside any quotes, so that a spreadsheet doesn't run it as a formula. That's done even if the file was refused, and for no other kind of blank. The text table and the messages have the name as it was given. Import the table with only the comma as its separator, since a name isn't quoted for a semicolon, a tab or a space.
 
 ## The files
 A **solid** is its layers from the bottom up, with a blank line between them. Each is seen from above, so its last row is the front. `#` is a cube and `.` is a gap. The layers are all the same size, and the cubes are joined face to face in one piece. This is a step:
