@@ -10,6 +10,8 @@ fn refused(message: Str) -> CommandResult {
   CommandResult { exit_code: 2, stderr: "threeview: {message}\n" }
 }
 
+fn refused_usage(message: Str) -> CommandResult { refused("{message} (see --help)") }
+
 const step_lines = """
   front visible 0,0 2,0
   front visible 1,1 2,1
@@ -112,8 +114,8 @@ test "an attempt that can't be marked is refused" with scenarios {
     expect run_command("mark step far")
       == refused("far:1: 5,0 isn't a point of the grid, which runs from 0,0 to 4,4")
 
-    result = run_command("mark step far --given front --given top --given side")
-    expect result.exit_code == 2 and result.stderr.contains("--given leaves no view to draw")
+    expect run_command("mark step far --given front --given top --given side")
+      == refused_usage("--given leaves no view to draw")
   })
 }
 
@@ -149,7 +151,8 @@ test "says how far it looked when there's no second solid" with scenarios {
 
     expect run_command("ambiguity step").stdout.contains("up to 3 cubes")
     expect run_command("ambiguity step --bare") == CommandResult {}
-    expect run_command("ambiguity step --changes 0").exit_code == 2
+    expect run_command("ambiguity step --changes 0")
+      == refused_usage("--changes must be at least 1")
   })
 }
 
@@ -232,8 +235,7 @@ test "only a sheet can be printed as SVG" with scenarios {
   with_tool(() => {
     expect run_command("views step --svg").stdout.starts_with("<svg ")
     for command in ["lines step --svg", "ambiguity step --bare --svg"] {
-      result = run_command(command)
-      expect result.exit_code == 2 and result.stderr.contains("--svg can't be used")
+      expect run_command(command) == refused_usage("--svg can't be used with lines or --bare")
     }
   })
 }
@@ -413,14 +415,20 @@ test "a puzzle warns exactly when ambiguity finds a second solid, and its sheet 
 test "puzzle and ambiguity refuse the same numbers of changes" with scenarios {
   with_tool(() => {
     command = each("puzzle", "ambiguity")
-    for changes in ["0", "-1", "1.5", "few", "9223372036854775808", ""] {
-      result = run_command("{command} step --changes {changes}")
-      expect (result.exit_code, result.stdout) == (2, "") and result.stderr.contains("--changes")
+    for (changes, reason) in [
+      ("0", "must be at least 1"),
+      ("-1", "must be at least 1"),
+      ("1.5", "has to be an integer"),
+      ("few", "has to be an integer"),
+      ("9223372036854775808", "is out of range"),
+      ("", "needs a value after it: N"),
+    ] {
+      expect run_command("{command} step --changes {changes}")
+        == refused_usage("--changes {reason}")
     }
 
-    expect run_command("{command} step --changes 0").stderr.contains("at least 1")
     expect run_command("{command} step --changes 9223372036854775807").exit_code == 0
-    expect run_command("puzzle step --bare").exit_code == 2
+    expect run_command("puzzle step --bare") == refused_usage("unknown option --bare")
   })
 }
 
@@ -551,10 +559,9 @@ test "an answer has to have the size of the sheet, and not of the teacher's file
 
 test "--puzzle is refused with --given, and on a worksheet" with scenarios {
   with_tool(() => {
-    result = run_command("mark step step --puzzle --given top")
-    expect (result.exit_code, result.stdout) == (2, "")
-    expect result.stderr.contains("--puzzle can't be used with --given")
-    expect run_command("worksheet step --puzzle").exit_code == 2
+    expect run_command("mark step step --puzzle --given top")
+      == refused_usage("--puzzle can't be used with --given")
+    expect run_command("worksheet step --puzzle") == refused_usage("unknown option --puzzle")
   })
 }
 
@@ -661,16 +668,18 @@ test "a class isn't marked with a bad solid, no file or options that don't go to
     with scenarios {
   with_tool(() => {
     write_file("right", step_lines)
-    (arguments, reason) = each(
-      ("absent right", "absent: no such file"),
-      ("right right", "right:1: expected only #"),
-      ("step", "FILE"),
-      ("step right --svg", "--svg can't be used with class"),
-      ("step step --puzzle --given top", "--puzzle can't be used with --given"),
-      ("step right --given front --given top --given side", "--given leaves no view to draw"),
+    (arguments, expected) = each(
+      ("absent right", refused("absent: no such file or folder")),
+      ("right right", refused("right:1: expected only # for a cube and . for a gap")),
+      ("step", refused_usage("too few arguments for SOLID FILES...: expected at least 2")),
+      ("step right --svg", refused_usage("--svg can't be used with class")),
+      ("step step --puzzle --given top", refused_usage("--puzzle can't be used with --given")),
+      (
+        "step right --given front --given top --given side",
+        refused_usage("--given leaves no view to draw"),
+      ),
     )
-    result = run_command("class {arguments}")
-    expect (result.exit_code, result.stdout) == (2, "") and result.stderr.contains(reason)
+    expect run_command("class {arguments}") == expected
   })
 }
 
@@ -1030,9 +1039,8 @@ test "--anywhere is refused with a point off the grid, and with --puzzle" with s
     expect run_command("mark step far --anywhere")
       == refused("far:1: 5,0 isn't a point of the grid, which runs from 0,0 to 4,4")
 
-    result = run_command("{each("mark", "class")} step step --puzzle --anywhere")
-    expect (result.exit_code, result.stdout) == (2, "")
-    expect result.stderr.contains("--puzzle can't be used with --anywhere")
+    expect run_command("{each("mark", "class")} step step --puzzle --anywhere")
+      == refused_usage("--puzzle can't be used with --anywhere")
   })
 }
 
