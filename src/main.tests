@@ -1,36 +1,14 @@
 // These tests run the real main on a simulated machine.
 import server/scenarios { CommandResult, read_file, run_command, start_command, write_file }
+import ./command_tests/fixtures {
+  ambiguous, channel, far_from_a_twin, full_marks, joined, lines_of, loose, pieces_line, plate,
+  refused, refused_usage, scattered, step, step_lines, swapped_front, with_long_floor,
+}
 import ./samples { moved }
 
 fn with_tool(scene: fn()) {
-  scenarios.run(main, autostart: false, files: [("step", "##\n\n#.\n")], scene)
+  scenarios.run(main, autostart: false, files: [("step", step)], scene)
 }
-
-fn refused(message: Str) -> CommandResult {
-  CommandResult { exit_code: 2, stderr: "threeview: {message}\n" }
-}
-
-fn refused_usage(message: Str) -> CommandResult { refused("{message} (see --help)") }
-
-const step_lines = """
-  front visible 0,0 2,0
-  front visible 1,1 2,1
-  front visible 0,2 1,2
-  front visible 0,0 0,2
-  front visible 1,1 1,2
-  front visible 2,0 2,1
-  top visible 0,0 2,0
-  top visible 0,1 2,1
-  top visible 0,0 0,1
-  top visible 1,0 1,1
-  top visible 2,0 2,1
-  side visible 0,0 1,0
-  side visible 0,1 1,1
-  side visible 0,2 1,2
-  side visible 0,0 0,2
-  side visible 1,0 1,2
-
-  """
 
 test "lists the lines of the views" with scenarios {
   with_tool(() => {
@@ -84,10 +62,6 @@ const step_corrections = """
 
   """
 
-fn full_marks(units: Int) -> CommandResult {
-  CommandResult { stdout: "Corrections\n\nCorrect: {units} of {units} units of line are right.\n" }
-}
-
 test "marks an attempt" with scenarios {
   with_tool(() => {
     write_file("right", step_lines)
@@ -118,8 +92,6 @@ test "an attempt that can't be marked is refused" with scenarios {
       == refused_usage("--given leaves no view to draw")
   })
 }
-
-const ambiguous = ".##\n#.#\n\n###\n#..\n\n##.\n...\n"
 
 const changed_layers = """
   This one differs by 2 cubes: + is added and - is removed.
@@ -331,9 +303,6 @@ test "an indented layer isn't moved back" with scenarios {
   })
 }
 
-// Its nearest second solid is four changes away.
-const far_from_a_twin = "###\n###\n.#.\n##.\n\n.##\n#.#\n.#.\n...\n\n..#\n..#\n.#.\n...\n"
-
 const far_puzzle = """
   Find the solid
 
@@ -442,12 +411,6 @@ test "a puzzle's answer is correct whether it's the teacher's solid or a second 
     expect run_command("mark key answer --puzzle") == full_marks(49)
   })
 }
-
-// These two have the same views.
-const joined = "#.#\n.##\n\n###\n#.#\n\n##.\n...\n"
-const loose = "#.#\n.##\n\n.##\n#.#\n\n##.\n...\n"
-
-const pieces_line = "Your cubes aren't joined face to face in one piece."
 
 test "an answer in pieces isn't correct, even with every line right" with scenarios {
   with_tool(() => {
@@ -683,11 +646,9 @@ test "a class isn't marked with a bad solid, no file or options that don't go to
   })
 }
 
-const channel: [u8] = embed "../examples/channel.solid"
 const channel_attempts = embed "../examples/class/"
 
-fn write_channel_class() {
-  write_file("channel", channel)
+fn write_channel_attempts() {
   for (name, bytes) in channel_attempts { write_file(name, bytes) }
 }
 
@@ -701,7 +662,8 @@ const gradebook = """
 
 test "--csv prints only the table, with two fields for each score" with scenarios {
   with_tool(() => {
-    write_channel_class()
+    write_file("channel", channel)
+    write_channel_attempts()
     write_file("Lee, Di.attempt", read_file("di.attempt") else panic("Di is in the class"))
     write_file("slant.attempt", "front visible 0,0 1,1\n")
     expect run_command(
@@ -773,7 +735,8 @@ const channel_results = """
 
 test "lists the common mistakes of the class in README.md's example" with scenarios {
   with_tool(() => {
-    write_channel_class()
+    write_file("channel", channel)
+    write_channel_attempts()
     expect run_command("class channel ann.attempt bo.attempt cy.attempt di.attempt ed.attempt")
       == CommandResult { exit_code: 1, stdout: channel_results }
   })
@@ -839,16 +802,6 @@ const slid_step = """
 
   """
 
-// Moves the front, the top and the side, each by its own amount.
-fn scattered(attempt: Str, front: (Int, Int), top: (Int, Int), side: (Int, Int)) -> Text {
-  moved(
-    moved(moved(attempt, "front", front.0, front.1), "top", top.0, top.1),
-    "side",
-    side.0,
-    side.1,
-  )
-}
-
 test "with --anywhere, each view may sit somewhere different" with scenarios {
   with_tool(() => {
     write_file("ann", scattered(step_lines, (1, 2), (2, 0), (0, 1)))
@@ -909,19 +862,10 @@ const slid_channel = """
 
   """
 
-// Writes the channel, and returns a correct attempt at it.
-fn channel_lines() -> Text {
-  write_file("channel", channel)
-  run_command("lines channel").stdout
-}
-
-fn with_long_floor(attempt: Str) -> Text {
-  attempt.replace("front visible 1,1 2,1", "front visible 0,1 2,1")
-}
-
 test "a slid view's corrections use the correct drawing's numbers" with scenarios {
   with_tool(() => {
-    attempt = with_long_floor(channel_lines())
+    write_file("channel", channel)
+    attempt = with_long_floor(lines_of("channel"))
       .replace("top visible 2,0", "top hidden 2,0")
       .replace("side hidden 0,1", "side hidden 1,1")
     write_file("ann", scattered(attempt, (2, 1), (0, 0), (3, 3)))
@@ -1023,7 +967,8 @@ const slid_class = """
 
 test "students who make the same slip share a mistake, wherever their views sit" with scenarios {
   with_tool(() => {
-    right = channel_lines()
+    write_file("channel", channel)
+    right = lines_of("channel")
     no_dashes = right.replace("side hidden 0,1 2,1", "")
     write_file("ann.attempt", scattered(right, (1, 1), (1, 1), (1, 1)))
     write_file("bo.attempt", moved(no_dashes, "side", 3, 0))
@@ -1044,16 +989,7 @@ test "--anywhere is refused with a point off the grid, and with --puzzle" with s
   })
 }
 
-const plate = ".##.\n####\n##..\n"
 const only_front_anywhere = "--given top --given side --anywhere"
-
-const swapped_front = """
-  front hidden 0,0 4,0 4,1 0,1 0,0
-  front hidden 2,0 2,1
-  front visible 1,0 1,1
-  front visible 3,0 3,1
-
-  """
 
 const swapped_corrections = """
   Corrections
@@ -1145,7 +1081,7 @@ test "students who swap the styles share those mistakes, and earn no hidden line
     write_file("ann.attempt", swapped_front)
     write_file("bo.attempt", moved(swapped_front, "front", 2, 3))
     write_file("cy.attempt", moved(with_a_gap, "front", 1, 1))
-    write_file("di.attempt", moved(run_command("lines plate").stdout, "front", 1, 4))
+    write_file("di.attempt", moved(lines_of("plate"), "front", 1, 4))
     files = "ann.attempt bo.attempt cy.attempt di.attempt"
     expect run_command("class plate {files} {only_front_anywhere}")
       == CommandResult { exit_code: 1, stdout: swapped_class }
