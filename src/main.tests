@@ -1,25 +1,23 @@
-// These tests run the real main on a simulated machine.
+// These tests run the real main on a simulated machine, and so do each command's own, which are in
+// command_tests/.
 import server/scenarios { CommandResult, read_file, run_command, start_command, write_file }
-import ./command_tests/fixtures {
-  ambiguous, channel, far_from_a_twin, full_marks, joined, lines_of, loose, pieces_line, plate,
-  refused, refused_usage, scattered, step, step_lines, swapped_front, with_long_floor,
-}
 import ./samples { moved }
+import ./command_tests/fixtures {
+  ambiguous, channel, full_marks, joined, lines_of, loose, pieces_line, plate, refused,
+  refused_usage, scattered, step, step_lines, swapped_front, with_long_floor,
+}
 
-fn with_tool(scene: fn()) {
+// The machine starts with one solid, in the file `step`.
+pub fn with_tool(scene: fn()) {
   scenarios.run(main, autostart: false, files: [("step", step)], scene)
 }
 
-test "lists the lines of the views" with scenarios {
+test "only a sheet can be printed as SVG" with scenarios {
   with_tool(() => {
-    expect run_command("lines step") == CommandResult { stdout: step_lines }
-  })
-}
-
-test "draws the views in either layout" with scenarios {
-  with_tool(() => {
-    expect run_command("views step").stdout.contains("  Front          Right side\n")
-    expect run_command("views step --first-angle").stdout.contains("  Right side      Front\n")
+    expect run_command("views step --svg").stdout.starts_with("<svg ")
+    for command in ["lines step --svg", "ambiguity step --bare --svg"] {
+      expect run_command(command) == refused_usage("--svg can't be used with lines or --bare")
+    }
   })
 }
 
@@ -90,125 +88,6 @@ test "an attempt that can't be marked is refused" with scenarios {
 
     expect run_command("mark step far --given front --given top --given side")
       == refused_usage("--given leaves no view to draw")
-  })
-}
-
-const changed_layers = """
-  This one differs by 2 cubes: + is added and - is removed.
-
-  Layer 1    Layer 2    Layer 3
-  + # #      - # #      # # .
-  # . #      # . .      . . .
-  """
-
-test "shows a second solid, whose lines are the same" with scenarios {
-  with_tool(() => {
-    write_file("first", ambiguous)
-    report = run_command("ambiguity first")
-    expect report.exit_code == 1 and report.stdout.contains(changed_layers)
-
-    second = run_command("ambiguity first --bare")
-    expect second == CommandResult { exit_code: 1, stdout: "###\n#.#\n\n.##\n#..\n\n##.\n...\n" }
-    write_file("second", second.stdout)
-    expect run_command("lines second") == run_command("lines first")
-  })
-}
-
-test "says how far it looked when there's no second solid" with scenarios {
-  with_tool(() => {
-    write_file("first", ambiguous)
-    expect run_command("ambiguity first --changes 1") == CommandResult {
-      stdout: "No second solid found\n\nNo solid that differs by up to 1 cube has the same three views.\n",
-    }
-
-    expect run_command("ambiguity step").stdout.contains("up to 3 cubes")
-    expect run_command("ambiguity step --bare") == CommandResult {}
-    expect run_command("ambiguity step --changes 0")
-      == refused_usage("--changes must be at least 1")
-  })
-}
-
-test "a puzzle's warning and the usual search both go as far as three changes" with scenarios {
-  with_tool(() => {
-    write_file("three", ".###\n#.##\n###.\n\n###.\n...#\n..##\n")
-    write_file("four", "..#\n##.\n\n###\n#.#\n\n...\n.##\n\n..#\n###\n")
-    command = each("puzzle", "ambiguity")
-    expect run_command("{command} three").exit_code == 1
-    expect run_command("{command} four").exit_code == 0
-  })
-}
-
-const step_worksheet = """
-  Draw the views
-
-  Name: ______________________________
-
-  Layer 1 is the bottom. Each is seen from above, with its front edge lowest.
-
-  Layer 1    Layer 2
-  # #        # .
-
-  Draw each missing view with its left and bottom edges on the 0 lines.
-  Use solid lines for visible edges, and dashes for hidden ones.
-
-    Top
-  4 .   .   .   .   .
-
-  3 .   .   .   .   .
-
-  2 .   .   .   .   .
-
-  1 +---+---+   .   .
-    |   |   |
-  0 +---+---+   .   .
-    0   1   2   3   4
-
-    Front                  Right side
-  4 .   .   .   .   .    4 .   .   .   .   .
-
-  3 .   .   .   .   .    3 .   .   .   .   .
-
-  2 .   .   .   .   .    2 .   .   .   .   .
-
-  1 .   .   .   .   .    1 .   .   .   .   .
-
-  0 .   .   .   .   .    0 .   .   .   .   .
-    0   1   2   3   4      0   1   2   3   4
-
-  Third-angle projection. Visible: --- and |. Hidden: - - and :.
-
-  """
-
-test "a worksheet shows only the views that are given" with scenarios {
-  with_tool(() => {
-    expect run_command("worksheet step --given top") == CommandResult { stdout: step_worksheet }
-
-    blank = run_command("worksheet step")
-    expect blank.exit_code == 0 and not blank.stdout.contains("+")
-  })
-}
-
-test "a puzzle keeps its solid secret, and the teacher is warned of a second answer"
-    with scenarios {
-  with_tool(() => {
-    fair = run_command("puzzle step")
-    expect (fair.exit_code, fair.stderr) == (0, "")
-    expect fair.stdout.contains("1 |   +---+") and not fair.stdout.contains("#")
-
-    write_file("first", ambiguous)
-    unfair = run_command("puzzle first")
-    expect unfair.exit_code == 1 and unfair.stdout.starts_with("Find the solid")
-    expect unfair.stderr
-      == "threeview: this puzzle has a second answer, which the ambiguity command shows\n"
-  })
-}
-
-test "only a sheet can be printed as SVG" with scenarios {
-  with_tool(() => {
-    expect run_command("views step --svg").stdout.starts_with("<svg ")
-    for command in ["lines step --svg", "ambiguity step --bare --svg"] {
-      expect run_command(command) == refused_usage("--svg can't be used with lines or --bare")
-    }
   })
 }
 
@@ -300,104 +179,6 @@ test "an indented layer isn't moved back" with scenarios {
   with_tool(() => {
     expect run_each_reader("##\n\n ##\n")
       == refused("solid:3: this row isn't indented like the file's first row. Use . for a gap")
-  })
-}
-
-const far_puzzle = """
-  Find the solid
-
-  Name: ______________________________
-
-    Top
-  4 +---+---+---+
-    |   |   |   |
-  3 +---+---+   |
-    |   |   |   |
-  2 +---+---+---+
-        |   |
-  1 +---+---+   .
-    |       |
-  0 +-------+   .
-    0   1   2   3
-
-    Front              Right side
-  3 .   +---+---+    3 .   +---+-------+
-        |   |   |          |   |       |
-  2 +---+ - +   |    2 .   |   + - + - +
-    |   |   |   |          |   |   :   |
-  1 +---+---+   |    1 +---+   + - + - +
-    |   :   |   |      |   :   |       |
-  0 +---+---+---+    0 +---+---+-------+
-    0   1   2   3      0   1   2   3   4
-
-  Third-angle projection. Visible: --- and |. Hidden: - - and :.
-
-  Mark the cubes in each layer. They're joined face to face, in one piece.
-  Layer 1 is the bottom. Each is seen from above, with its front edge lowest.
-
-  Layer 1    Layer 2    Layer 3
-  . . .      . . .      . . .
-  . . .      . . .      . . .
-  . . .      . . .      . . .
-  . . .      . . .      . . .
-
-  """
-
-const usual_warning =
-  "threeview: this puzzle has a second answer, which the ambiguity command shows"
-
-test "a puzzle can look further, and its warning says how far it was asked to" with scenarios {
-  with_tool(() => {
-    write_file("far", far_from_a_twin)
-    expect run_command("puzzle far") == CommandResult { stdout: far_puzzle }
-    expect run_command("puzzle far --changes 4") == CommandResult {
-      exit_code: 1,
-      stdout: far_puzzle,
-      stderr: "{usual_warning} with --changes 4\n",
-    }
-  })
-}
-
-test "a puzzle warns exactly when ambiguity finds a second solid, and its sheet stays the same"
-    with scenarios {
-  set_time_limit(120s)
-  with_tool(() => {
-    (text, nearest) = each((ambiguous, 2), (far_from_a_twin, 4))
-    write_file("solid", text)
-    puzzle = each("puzzle solid", "puzzle solid --svg")
-    page = run_command(puzzle).stdout
-    for changes in 1..=5 {
-      option = "--changes {changes}"
-      stderr = if changes > 3 { "{usual_warning} with {option}\n" } else { "{usual_warning}\n" }
-      expected = if changes < nearest {
-        CommandResult { stdout: page }
-      } else {
-        CommandResult { exit_code: 1, stdout: page, stderr }
-      }
-
-      expect run_command("{puzzle} {option}") == expected
-      expect run_command("ambiguity solid {option}").exit_code == expected.exit_code
-    }
-  })
-}
-
-test "puzzle and ambiguity refuse the same numbers of changes" with scenarios {
-  with_tool(() => {
-    command = each("puzzle", "ambiguity")
-    for (changes, reason) in [
-      ("0", "must be at least 1"),
-      ("-1", "must be at least 1"),
-      ("1.5", "has to be an integer"),
-      ("few", "has to be an integer"),
-      ("9223372036854775808", "is out of range"),
-      ("", "needs a value after it: N"),
-    ] {
-      expect run_command("{command} step --changes {changes}")
-        == refused_usage("--changes {reason}")
-    }
-
-    expect run_command("{command} step --changes 9223372036854775807").exit_code == 0
-    expect run_command("puzzle step --bare") == refused_usage("unknown option --bare")
   })
 }
 
