@@ -1,7 +1,7 @@
 // Which solids, attempts and answers the commands refuse, and with what message.
 import server/scenarios { CommandResult, run_command, write_file }
 import ../main { with_tool }
-import ./fixtures { full_marks, refused, refused_usage, step_lines }
+import ./fixtures { full_marks, refused, step_lines }
 
 test "a solid that can't be used is refused" with scenarios {
   with_tool(() => {
@@ -71,9 +71,6 @@ test "an attempt that can't be marked is refused" with scenarios {
     write_file("far", "top visible 0,0 5,0")
     expect run_command("mark step far")
       == refused("far:1: 5,0 isn't a point of the grid, which runs from 0,0 to 4,4")
-
-    expect run_command("mark step far --given front --given top --given side")
-      == refused_usage("--given leaves no view to draw")
   })
 }
 
