@@ -142,6 +142,21 @@ test "the part of an answer that has the wrong size is named" {
   expect answer_refusal("// blank", step) == "0: this answer has 0 layers, {size}"
 }
 
+test "of two faults, a solid is refused for the first, and an answer for its size last" {
+  step = Bounds { width: 2, depth: 1, height: 2 }
+  (row, reason) = each(
+    ("#x", "expected only # for a cube and . for a gap"),
+    (" #.", "this row isn't indented like the file's first row. Use . for a gap"),
+  )
+  expect refusal("##\n\n#\n{row}") == "3: this row is 1 wide, but the first is 2"
+  expect answer_refusal("##\n\n#\n{row}", step) == "4: {reason}"
+  expect refusal("##\n\n##\n##\n\n{row}") == "3: this layer has 2 rows, but the first has 1"
+  expect answer_refusal("##\n\n##\n##\n\n{row}", step) == "6: {reason}"
+
+  // A row or a layer is only measured once it has been read to its end.
+  expect refusal("##\n\n##\n{row}#") == "4: {reason}"
+}
+
 test "an answer has a solid file's limits on symbols, comments and indents" {
   step = Bounds { width: 2, depth: 1, height: 2 }
   for text in ["##\n\n#é", "##\n// top\n#.", "##\n\n #.", "## // bottom\r\r#."] {

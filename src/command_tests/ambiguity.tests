@@ -24,6 +24,53 @@ test "shows a second solid, whose lines are the same" with scenarios {
   })
 }
 
+const full_report = """
+  These views are ambiguous
+
+  This is the solid that was given.
+  Layer 1 is the bottom. Each is seen from above, with its front edge lowest.
+
+  Layer 1    Layer 2    Layer 3
+  . # #      # # #      # # .
+  # . #      # . .      . . .
+
+  This one differs by 2 cubes: + is added and - is removed.
+
+  Layer 1    Layer 2    Layer 3
+  + # #      - # #      # # .
+  # . #      # . .      . . .
+
+  Both have these views.
+
+    Top
+  2 +---+---+---+
+    |   :   |   |
+  1 +---+---+---+
+    |   |   |   |
+  0 +---+   +---+
+    0   1   2   3
+
+    Front              Right side
+  3 +-------+   .    3 .   +---+
+    |       |              |   |
+  2 +---+   +---+    2 +---+---+
+    |   |       |      |   |   |
+  1 + - +   +---+    1 +---+ - +
+    |   |   |   |      |   :   |
+  0 +---+---+---+    0 +---+---+
+    0   1   2   3      0   1   2
+
+  Third-angle projection. Visible: --- and |. Hidden: - - and :.
+
+  """
+
+test "the report has both solids and their views" with scenarios {
+  with_tool(() => {
+    write_file("key.solid", ambiguous)
+    expect run_command("ambiguity key.solid") == CommandResult { exit_code: 1, stdout: full_report }
+  })
+}
+
 test "says how far it looked when there's no second solid" with scenarios {
   with_tool(() => {
     write_file("first", ambiguous)

@@ -3,8 +3,8 @@ import server/scenarios { CommandResult, read_file, run_command, write_file }
 import ../main { with_tool }
 import ../samples { moved }
 import ./fixtures {
-  channel, joined, lines_of, loose, pieces_line, plate, refused, refused_usage, scattered,
-  step_lines, swapped_front, with_long_floor,
+  channel, joined, left_facing_step, lines_of, loose, pieces_line, plate, refused, refused_usage,
+  scattered, step_lines, swapped_front, with_long_floor,
 }
 
 const puzzle_results = """
@@ -207,6 +207,32 @@ test "a refused file has no part in the common mistakes" with scenarios {
       .ends_with("refused\n\nCorrect: 0 of 0 marked.\n")
     expect run_command("class step blank slant blank").stdout
       .contains("Common mistakes\n2 students: M  front 0,0 to 2,0")
+  })
+}
+
+const named_twice = """
+  Class results
+
+  File        Front  Top  Side  Hidden  Total  Result
+  bo.attempt  -      -    6/7   0/1     6/7    not yet
+  bo.attempt  -      -    6/7   0/1     6/7    not yet
+
+  Correct: 0 of 2 marked.
+
+  Common mistakes
+  2 students: S  side 0,1 to 1,1: this should be dashed, as the edge is hidden
+
+  """
+
+test "a file that's named twice counts as two students" with scenarios {
+  with_tool(() => {
+    write_file("step.solid", left_facing_step)
+    write_file(
+      "bo.attempt",
+      "side visible 0,0 1,0 1,2 0,2 0,0\nside visible 0,1 1,1\nside hidden 0,1 1,1\n",
+    )
+    expect run_command("class step.solid bo.attempt bo.attempt --given front --given top")
+      == CommandResult { exit_code: 1, stdout: named_twice }
   })
 }
 

@@ -3,6 +3,7 @@ import server/scenarios { CommandResult, run_command }
 import ../samples { moved }
 
 pub const step = "##\n\n#.\n"
+pub const left_facing_step = "##\n\n.#\n"
 pub const plate = ".##.\n####\n##..\n"
 pub const channel: [u8] = embed "../../examples/channel.solid"
 

@@ -14,6 +14,14 @@ test "a solid that can't be used is refused" with scenarios {
   })
 }
 
+test "a solid whose cubes meet only along an edge is refused" with scenarios {
+  with_tool(() => {
+    write_file("apart.solid", "#.\n.#\n")
+    expect run_command("views apart.solid")
+      == refused("apart.solid:2: the cube in column 2 isn't joined face to face to the first cube")
+  })
+}
+
 // Runs one of the commands that read a solid on this text. A test that calls it tries them all.
 fn run_each_reader(text: Str) -> CommandResult {
   write_file("solid", text)

@@ -1,7 +1,7 @@
 // `--anywhere` is tested in mark_anywhere.tests, and `--puzzle` in mark_puzzle.tests.
 import server/scenarios { CommandResult, run_command, write_file }
 import ../main { with_tool }
-import ./fixtures { full_marks, refused_usage, step_lines }
+import ./fixtures { full_marks, left_facing_step, refused_usage, step_lines }
 
 const step_corrections = """
   Corrections
@@ -59,6 +59,28 @@ test "marks an attempt" with scenarios {
 
     write_file("blank", "")
     expect run_command("mark step blank").stdout.contains("Not yet correct: 0 of 22 units")
+  })
+}
+
+const untidy_attempt = """
+  FRONT Visible 2,2 2,1 2,0 1,0
+  front visible 0,0 2,0
+  front hidden 0,0 0,1
+  front visible 0,0 0,1 1,1 1,2 2,2
+  front hidden 1,2 2,2
+  top hidden 0,4 4,4
+  side visible 0,0 1,0 1,2 0,2 0,0
+  side hidden 1,1 0,1
+  side hidden 0,1 1,1
+
+  """
+
+test "lines count the same in parts, twice or in capitals, and a given view's are ignored"
+    with scenarios {
+  with_tool(() => {
+    write_file("step.solid", left_facing_step)
+    write_file("ann.attempt", untidy_attempt)
+    expect run_command("mark step.solid ann.attempt --given top") == full_marks(15)
   })
 }
 

@@ -2,8 +2,8 @@ import server/scenarios { CommandResult, run_command, write_file }
 import ../main { with_tool }
 import ../samples { moved }
 import ./fixtures {
-  channel, full_marks, lines_of, plate, refused, refused_usage, scattered, step_lines,
-  swapped_front, with_long_floor,
+  channel, full_marks, left_facing_step, lines_of, plate, refused, refused_usage, scattered,
+  step_lines, swapped_front, with_long_floor,
 }
 
 const slid_step = """
@@ -161,6 +161,57 @@ test "a line that overshoots to the left is a slid view's only mistake" with sce
     result = run_command("mark step ann --anywhere")
     expect result.exit_code == 1 and result.stdout.contains(overshoot)
     expect result.stdout.contains("\n 0 . X +-------+   .   .")
+  })
+}
+
+const grown_corrections = """
+  Corrections
+
+  Not yet correct: 8 of 9 units of line are right.
+  Your front view is marked from 1,1, as if that were 0,0.
+
+  X  front -1,0 to 0,0: there's no edge here
+
+  The correct views follow. M is missing, S is the wrong style and X is extra.
+
+     Top
+   4 .   .   .   .   .   .
+
+   3 .   .   .   .   .   .
+
+   2 .   .   .   .   .   .
+
+   1 .   +---+---+   .   .
+         |   |   |
+   0 .   +---+---+   .   .
+
+  -1 .   .   .   .   .   .
+     -1  0   1   2   3   4
+
+     Front                       Right side
+   4 .   .   .   .   .   .     4 .   .   .   .   .   .
+
+   3 .   .   .   .   .   .     3 .   .   .   .   .   .
+
+   2 .   .   +---+   .   .     2 .   +---+   .   .   .
+             |   |                   |   |
+   1 .   +---+   |   .   .     1 .   + - +   .   .   .
+         |       |                   |   |
+   0 . X +-------+   .   .     0 .   +---+   .   .   .
+
+  -1 .   .   .   .   .   .    -1 .   .   .   .   .   .
+     -1  0   1   2   3   4       -1  0   1   2   3   4
+
+  Third-angle projection. Visible: --- and |. Hidden: - - and :.
+
+  """
+
+test "the grids grow to show an extra line at a negative point" with scenarios {
+  with_tool(() => {
+    write_file("step.solid", left_facing_step)
+    write_file("cy.attempt", "front visible 0,1 3,1 3,3 2,3 2,2 1,2 1,1\n")
+    expect run_command("mark step.solid cy.attempt --given top --given side --anywhere")
+      == CommandResult { exit_code: 1, stdout: grown_corrections }
   })
 }
 
