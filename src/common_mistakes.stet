@@ -1,6 +1,7 @@
 // Finds the mistakes that several students made in the same place.
 import ./drawing { Segment, Stroke, covers, run_together }
-import ./marking { Marks, Mistake }
+import ./marking { Marks }
+import ./mistakes { Mistake }
 
 // `students` has the positions in the class of those who made it, from the first.
 pub data CommonMistake { stroke: Stroke, kind: Mistake, students: List<Int> }
@@ -17,7 +18,7 @@ spec fn how_many_made(class: [Marks], unit: Segment, kind: Mistake) -> Int {
   class.count(marks => marks.mistakes.get(unit) == kind)
 }
 
-// Returns them with the most students first, and ties in the order of `marking.corrections`.
+// Returns them with the most students first, and ties in the order of `mistakes.corrections`.
 pub fn find(class: [Marks]) -> List<CommonMistake> {
   // A line's count is right at every one of its units, and it's the same students at each.
   claim every line in result {

@@ -89,5 +89,5 @@ test "if everyone hands in the same lines, the common mistakes are mark's correc
   views = with_slips(Drawing.new(), 0.8, edit rng)
   marks = marking.mark(views, with_slips(views, 0.7, edit rng), [])
   expect find([marks, marks]).map(line => (line.stroke, line.kind))
-    == marking.corrections(marks.mistakes)
+    == mistakes.corrections(marks.mistakes)
 }

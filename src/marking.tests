@@ -1,5 +1,6 @@
 import random
 import ./line_file
+import ./mistakes { corrections }
 import ./projection { project }
 import ./samples { moved, random_solid, spoiled }
 

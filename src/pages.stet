@@ -1,6 +1,7 @@
 // The wording and the figures of each kind of sheet.
 import ./drawing { View }
 import ./marking { Marks }
+import ./mistakes
 import ./placement { in_place }
 import ./projection { project }
 import ./sheet { Block, Sheet, SolidFigure, ViewsFigure }
@@ -73,7 +74,8 @@ pub fn corrections(solid: Solid, marks: Marks) -> Sheet {
 
   var blocks: List<Block> = [:paragraph(summary)]
   if not marks.mistakes.is_empty() {
-    lines = marking.corrections(marks.mistakes).map(((stroke, mistake)) => mistake.describe(stroke))
+    lines =
+      mistakes.corrections(marks.mistakes).map(((stroke, mistake)) => mistake.describe(stroke))
     blocks.push(:paragraph(lines.join("\n")))
     blocks.push(
       :paragraph("The correct views follow. M is missing, S is the wrong style and X is extra.")

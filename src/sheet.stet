@@ -1,6 +1,6 @@
 // What a command puts on the page, apart from how that's rendered.
 import ./drawing { Drawing, Segment, View }
-import ./marking { Mistake }
+import ./mistakes { Mistake }
 import ./solid { Bounds, Cube, Solid }
 
 pub data Sheet { title: Text, blocks: List<Block> }

@@ -2,7 +2,7 @@
 import markup
 import ./drawing { Point, Style, View }
 import ./graphic { Graphic, Pixel, ink }
-import ./marking { Mistake }
+import ./mistakes { Mistake }
 import ./pictorial
 import ./projection
 import ./sheet { Layout, Place, Sheet, SolidFigure, ViewsFigure }
@@ -125,7 +125,7 @@ fn view_graphic(figure: ViewsFigure, view: View) -> Graphic {
   extent = projection.extent(figure.grid, view)
   grid = Grid { lowest: figure.lowest, across: extent.across, up: extent.up }
   var piece = grid.graphic()
-  for (stroke, mistake) in marking.corrections(figure.mistakes) {
+  for (stroke, mistake) in mistakes.corrections(figure.mistakes) {
     if stroke.view != view { continue }
     (from, to) = (grid.pixel(stroke.ends().0), grid.pixel(stroke.ends().1))
     piece.shapes.push(graphic.line(from, to, highlight(mistake), 9))

@@ -1,0 +1,64 @@
+// The ways in which a unit of line can be wrong, and the corrections that a student is given.
+import ./drawing { Segment, Stroke, Style, covers, run_together }
+
+pub table Mistake   | letter: Str | wording: Str {
+  missing_visible   | "M"         | "a visible line is missing"
+  missing_hidden    | "M"         | "a hidden line is missing"
+  should_be_visible | "S"         | "this should be solid, as the edge is visible"
+  should_be_hidden  | "S"         | "this should be dashed, as the edge is hidden"
+  extra             | "X"         | "there's no edge here"
+}
+
+pub fn Mistake.describe(self, stroke: Stroke) -> Text {
+  (from, to) = stroke.ends()
+  "{@letter}  {stroke.view.name} {from} to {to}: {@wording}"
+}
+
+pub table mistake(expected: Style?, drawn: Style?) -> Mistake? {
+  some(:visible) | none           => :missing_visible
+  some(:hidden)  | none           => :missing_hidden
+  some(:visible) | some(:hidden)  => :should_be_visible
+  some(:hidden)  | some(:visible) => :should_be_hidden
+  none           | some(_)        => :extra
+  _              | _              => none
+}
+
+// Returns the mistakes view by view, joined into lines that are as long as they can be.
+pub fn corrections(mistakes: Map<Segment, Mistake>) -> List<(Stroke, Mistake)> {
+  claim every segment: Segment {
+    every kind: Mistake {
+      is_listed(result, segment, kind) == (mistakes.get(segment) == kind)
+    }
+  }
+
+  // No unit is listed twice, and no correction is cut in two.
+  claim are_listed_apart(result)
+
+  var lines = List<(Stroke, Mistake)>()
+  for at, kind in Mistake.all {
+    invariant every segment: Segment {
+      every other: Mistake {
+        is_listed(lines, segment, other) == (Int(other) < at and mistakes.get(segment) == other)
+      }
+    }
+
+    invariant every line in lines { Int(line.1) < at }
+
+    segments = mistakes.keys().filter(segment => mistakes.get(segment) == kind)
+    lines.append(drawing.join(segments).map(stroke => (stroke, kind)))
+  }
+
+  lines.sorted_by(((stroke, _)) => Int(stroke.view))
+}
+
+pub spec fn is_listed(lines: [(Stroke, Mistake)], segment: Segment, kind: Mistake) -> Bool {
+  any line in lines { line.1 == kind and covers(line.0, segment) }
+}
+
+pub spec fn are_listed_apart(lines: [(Stroke, Mistake)]) -> Bool {
+  every later in 0..lines.size {
+    every earlier in 0..later {
+      lines[earlier].1 != lines[later].1 or not run_together(lines[earlier].0, lines[later].0)
+    }
+  }
+}
