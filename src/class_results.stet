@@ -3,7 +3,7 @@ import csv
 import unicode
 import ./common_mistakes
 import ./drawing { View }
-import ./marking { Marks, Score, Verdict }
+import ./marks { Marks, Score, Verdict }
 
 // A file that was refused has no marks.
 pub data Paper { name: Text, marks: Marks? }

@@ -1,6 +1,6 @@
 // Finds the mistakes that several students made in the same place.
 import ./drawing { Segment, Stroke, covers, run_together }
-import ./marking { Marks }
+import ./marks { Marks }
 import ./mistakes { Mistake }
 
 // `students` has the positions in the class of those who made it, from the first.

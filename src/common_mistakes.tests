@@ -1,6 +1,7 @@
 import random
 import ./drawing { Direction, Drawing, View }
 import ./line_file
+import ./marking
 
 fn found(expected: Str, attempts: [Str]) -> List<Text> {
   views = line_file.parse(expected, 9)

@@ -8,7 +8,8 @@ import ./drawing { Drawing, View }
 import ./edges { have_same_views }
 import ./input
 import ./line_file
-import ./marking { Marks }
+import ./marking
+import ./marks { Marks }
 import ./pages
 import ./plain_text
 import ./projection

@@ -1,6 +1,7 @@
 // Compares a student's lines with the right ones, a unit at a time.
-import ./drawing { Drawing, Point, Segment, Style, View }
+import ./drawing { Drawing, Segment, Style, View }
 import ./edges { true_line }
+import ./marks { Marks, Score }
 import ./mistakes { Mistake, mistake }
 import ./placement { find_origin, in_place, slide }
 import ./projection { project }
@@ -9,20 +10,6 @@ import ./sliding {
   Offset, are_lines_moved, is_best, is_left_out, is_same_view, offset_to, style_after,
 }
 import ./solid { Solid }
-
-pub data Marks {
-  right: Map<Segment, Style>,  // the units that were drawn correctly
-  mistakes: Map<Segment, Mistake>,
-  is_in_pieces: Bool = false,           // only a puzzle's answer can be
-  origins: [Point; 3] = [in_place; 3],  // where each of `View.all` is marked from
-}
-
-pub type Verdict = correct | not_yet | in_pieces
-
-pub fn Marks.verdict(self) -> Verdict {
-  if @is_in_pieces { return :in_pieces }
-  if @mistakes.is_empty() { :correct } else { :not_yet }
-}
 
 // The views that were `given` on the worksheet aren't marked.
 pub fn mark(expected: Drawing, attempt: Drawing, given: [View]) -> Marks {
@@ -314,29 +301,6 @@ proof fn same_count(
   same_size(one.filter(counts_in_one), other.filter(counts_in_other))
 }
 
-pub data Score { right: Int, out_of: Int }
-
-// Extra lines count against the student, so filling the grid doesn't pay.
-pub fn Marks.score(self) -> Score {
-  Score { right: @right.size, out_of: @right.size + @mistakes.size }
-}
-
-pub fn Marks.view_score(self, view: View) -> Score {
-  right = @right.count((unit, _) => unit.view == view)
-  Score { right, out_of: right + @mistakes.count((unit, _) => unit.view == view) }
-}
-
-pub proof fn views_add_up(marks: Marks) {
-  claim marks.view_score(:front).right
-      + marks.view_score(:top).right
-      + marks.view_score(:side).right
-    == marks.score().right
-  claim marks.view_score(:front).out_of
-      + marks.view_score(:top).out_of
-      + marks.view_score(:side).out_of
-    == marks.score().out_of
-}
-
 // A class's table can leave out a given view, and its rows still add up.
 pub proof fn given_view_has_no_score(
   expected: Drawing,
@@ -347,14 +311,6 @@ pub proof fn given_view_has_no_score(
   require given.has(view)
 
   claim mark(expected, attempt, given).view_score(view) == Score { right: 0, out_of: 0 }
-}
-
-// The correct drawing's dashed units that the student has dashed, out of all of them.
-pub fn Marks.hidden_score(self) -> Score {
-  right = @right.keys().count(unit => @right.get(unit) == :hidden)
-  missed =
-    @mistakes.keys().count(unit => @mistakes.get(unit) is some(:missing_hidden | :should_be_hidden))
-  Score { right, out_of: right + missed }
 }
 
 pub proof fn hidden_score_counts_dashes(expected: Drawing, attempt: Drawing, given: [View]) {

@@ -4,7 +4,7 @@ import ./mistakes { corrections }
 import ./projection { project }
 import ./samples { moved, random_solid, spoiled }
 
-fn marks(expected: Str, attempt: Str, given: [View] = []) -> Marks {
+fn marked(expected: Str, attempt: Str, given: [View] = []) -> Marks {
   mark(line_file.parse(expected, 9), line_file.parse(attempt, 9), given)
 }
 
@@ -14,7 +14,7 @@ fn listed(marks: Marks) -> List<Text> {
 }
 
 test "each kind of mistake is named, for just the part that's wrong" {
-  result = marks(
+  result = marked(
     "front visible 0,0 5,0\ntop hidden 1,0 1,4",
     "top visible 1,0 1,2\ntop hidden 1,2 1,3\nfront hidden 0,0 1,0\nfront visible 3,0 7,0",
   )
@@ -30,12 +30,12 @@ test "each kind of mistake is named, for just the part that's wrong" {
 }
 
 test "a line in the wrong view earns nothing" {
-  expect listed(marks("front visible 0,0 1,0", "side visible 0,0 1,0"))
+  expect listed(marked("front visible 0,0 1,0", "side visible 0,0 1,0"))
     == ["front 0,0 1,0 missing_visible", "side 0,0 1,0 extra"]
 }
 
 test "a given view neither earns nor loses marks" {
-  result = marks(
+  result = marked(
     "front visible 0,0 3,0\ntop visible 0,0 2,0",
     "front visible 2,0 9,0\ntop visible 0,0 2,0",
     [:front],
@@ -68,7 +68,7 @@ test "a view's score is what it would get if the other two were given" (
 }
 
 test "the hidden score is for dashing the correct drawing's dashed units, in the marked views" {
-  result = marks(
+  result = marked(
     "front hidden 0,0 6,0\nfront visible 0,1 1,1\ntop hidden 0,0 2,0",
     """
       front hidden 0,0 3,0    // right

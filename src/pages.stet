@@ -1,6 +1,6 @@
 // The wording and the figures of each kind of sheet.
 import ./drawing { View }
-import ./marking { Marks }
+import ./marks { Marks }
 import ./mistakes
 import ./placement { in_place }
 import ./projection { project }

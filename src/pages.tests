@@ -2,6 +2,7 @@
 // drawings and marks to the page.
 import ./drawing { Direction, Drawing, Segment, Style }
 import ./line_file
+import ./marking
 import ./plain_text
 import ./samples { random_solid, spoiled }
 
