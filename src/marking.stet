@@ -1,4 +1,7 @@
-// Compares a student's lines with the right ones, a unit at a time.
+// Compares a student's lines with the right ones, a unit at a time. The three ways of marking come
+// first, and then the promises about them that aren't among their own claims.
+part proofs/marking
+
 import ./drawing { Drawing, Segment, Style, View }
 import ./edges { true_line }
 import ./marks { Marks, Score }
@@ -10,6 +13,18 @@ import ./sliding {
   Offset, are_lines_moved, is_best, is_left_out, is_same_view, offset_to, style_after,
 }
 import ./solid { Solid }
+
+pub spec fn marked_units(drawing: Drawing, given: [View]) -> [Segment] {
+  opaque
+
+  claim every unit: Segment {
+    result.has(unit) == (drawing.style_at(unit) is not none and not given.has(unit.view))
+  }
+
+  claim result.all_distinct(unit => unit)
+
+  drawing.styles.keys().filter(unit => not given.has(unit.view))
+}
 
 // The views that were `given` on the worksheet aren't marked.
 pub fn mark(expected: Drawing, attempt: Drawing, given: [View]) -> Marks {
@@ -156,6 +171,20 @@ pub fn mark_anywhere(expected: Drawing, attempt: Drawing, given: [View]) -> Mark
   Marks { ..mark(expected, slid, given), origins }
 }
 
+// A puzzle may have several answers, so one is judged by its views and not by the teacher's cubes.
+pub fn mark_answer(expected: Drawing, answer: Solid) -> Marks {
+  claim (result.verdict() == :correct)
+    == (is_one_piece(answer)
+      and every segment: Segment { true_line(answer, segment) == expected.style_at(segment) })
+
+  claim (result.verdict() == :in_pieces) == not is_one_piece(answer)
+  claim every segment: Segment {
+    result.mistakes.get(segment) == mistake(expected.style_at(segment), true_line(answer, segment))
+  }
+
+  Marks { ..mark(expected, project(answer), []), is_in_pieces: answer.loose_cube() is not none }
+}
+
 // A view that has exactly the right lines is corrected just where a unit is in the wrong style.
 pub proof fn right_lines_get_only_corrections_of_style(
   expected: Drawing,
@@ -206,99 +235,6 @@ pub proof fn moving_views_changes_no_marks(
   }
 
   same_units_same_score(one, other)
-}
-
-proof fn same_units_same_score(one: Marks, other: Marks) {
-  require every unit: Segment {
-    one.mistakes.get(unit) == other.mistakes.get(unit)
-      and one.right.get(unit) == other.right.get(unit)
-  }
-
-  claim one.mistakes.size == other.mistakes.size and one.right.size == other.right.size
-}
-
-// A puzzle may have several answers, so one is judged by its views and not by the teacher's cubes.
-pub fn mark_answer(expected: Drawing, answer: Solid) -> Marks {
-  claim (result.verdict() == :correct)
-    == (is_one_piece(answer)
-      and every segment: Segment { true_line(answer, segment) == expected.style_at(segment) })
-
-  claim (result.verdict() == :in_pieces) == not is_one_piece(answer)
-  claim every segment: Segment {
-    result.mistakes.get(segment) == mistake(expected.style_at(segment), true_line(answer, segment))
-  }
-
-  Marks { ..mark(expected, project(answer), []), is_in_pieces: answer.loose_cube() is not none }
-}
-
-pub spec fn marked_units(drawing: Drawing, given: [View]) -> [Segment] {
-  opaque
-
-  claim every unit: Segment {
-    result.has(unit) == (drawing.style_at(unit) is not none and not given.has(unit.view))
-  }
-
-  claim result.all_distinct(unit => unit)
-
-  drawing.styles.keys().filter(unit => not given.has(unit.view))
-}
-
-// `mark` counts along one list of both drawings' units, where its claims count along each drawing.
-proof fn count_both_drawings(expected: Drawing, attempt: Drawing, given: [View], units: [Segment]) {
-  require units.all_distinct(unit => unit)
-  require every unit: Segment {
-    units.has(unit) == (expected.style_at(unit) is not none or attempt.style_at(unit) is not none)
-  }
-
-  claim units.count(
-    unit => not given.has(unit.view) and attempt.style_at(unit) == expected.style_at(unit)
-  )
-    == marked_units(expected, given)
-      .count(unit => attempt.style_at(unit) == expected.style_at(unit))
-
-  claim units.count(unit => not given.has(unit.view))
-    == marked_units(expected, given).size
-      + marked_units(attempt, given).count(unit => expected.style_at(unit) is none)
-
-  same_size(
-    units.filter(
-      unit => not given.has(unit.view) and attempt.style_at(unit) == expected.style_at(unit)
-    ),
-    marked_units(expected, given).filter(unit => attempt.style_at(unit) == expected.style_at(unit)),
-  )
-
-  same_size(
-    units.filter(unit => not given.has(unit.view)),
-    marked_units(expected, given)
-      + marked_units(attempt, given).filter(unit => expected.style_at(unit) is none),
-  )
-}
-
-proof fn same_size(one: [Segment], other: [Segment]) {
-  require one.all_distinct(segment => segment), other.all_distinct(segment => segment)
-  require every segment in one { other.has(segment) }
-  require every segment in other { one.has(segment) }
-
-  claim one.size == other.size
-
-  pigeonhole(one, segment => segment, other)
-  pigeonhole(other, segment => segment, one)
-}
-
-proof fn same_count(
-  one: [Segment],
-  counts_in_one: fn(Segment) -> Bool,
-  other: [Segment],
-  counts_in_other: fn(Segment) -> Bool,
-) {
-  require one.all_distinct(segment => segment), other.all_distinct(segment => segment)
-  require every unit: Segment {
-    (one.has(unit) and counts_in_one(unit)) == (other.has(unit) and counts_in_other(unit))
-  }
-
-  claim one.count(counts_in_one) == other.count(counts_in_other)
-
-  same_size(one.filter(counts_in_one), other.filter(counts_in_other))
 }
 
 // A class's table can leave out a given view, and its rows still add up.
