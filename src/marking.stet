@@ -6,7 +6,7 @@ import ./drawing { Drawing, Segment, Style, View }
 import ./edges { true_line }
 import ./marks { Marks, Score }
 import ./mistakes { Mistake, mistake }
-import ./placement { find_origin, in_place, slide }
+import ./placement { find_origins, in_place, slide }
 import ./projection { project }
 import ./shape { is_one_piece }
 import ./sliding {
@@ -121,7 +121,7 @@ pub fn mark_anywhere(expected: Drawing, attempt: Drawing, given: [View]) -> Mark
       } else {
         mistake(
           expected.style_at(unit),
-          style_after(attempt, unit, offset_to(result.origins[Int(unit.view)])),
+          style_after(attempt, unit, offset_to(result.origins.get(unit.view))),
         )
       }
   }
@@ -137,25 +137,13 @@ pub fn mark_anywhere(expected: Drawing, attempt: Drawing, given: [View]) -> Mark
 
   claim every view: View {
     if given.has(view) or is_left_out(attempt, view) {
-      result.origins[Int(view)] == in_place
+      result.origins.get(view) == in_place
     } else {
-      is_best(expected, attempt, view, offset_to(result.origins[Int(view)]))
+      is_best(expected, attempt, view, offset_to(result.origins.get(view)))
     }
   }
 
-  var origins = [in_place; 3]
-  for at, view in View.all {
-    invariant every done: View {
-      if Int(done) >= at or given.has(done) or is_left_out(attempt, done) {
-        origins[Int(done)] == in_place
-      } else {
-        is_best(expected, attempt, done, offset_to(origins[Int(done)]))
-      }
-    }
-
-    if not given.has(view) { origins[at] = find_origin(expected, attempt, view) }
-  }
-
+  origins = find_origins(expected, attempt, given)
   slid = slide(attempt, origins)
   prove every view: View {
     given.has(view)
@@ -164,7 +152,7 @@ pub fn mark_anywhere(expected: Drawing, attempt: Drawing, given: [View]) -> Mark
       }
   } by {
     if not given.has(view) {
-      sliding.right_exactly_if_same(expected, attempt, slid, view, offset_to(origins[Int(view)]))
+      sliding.right_exactly_if_same(expected, attempt, slid, view, offset_to(origins.get(view)))
     }
   }
 
@@ -202,7 +190,7 @@ pub proof fn right_lines_get_only_corrections_of_style(
       else => none
     }
 
-  origin = mark_anywhere(expected, attempt, given).origins[Int(unit.view)]
+  origin = mark_anywhere(expected, attempt, given).origins.get(unit.view)
   sliding.right_lines_are_found(expected, attempt, unit.view, move, offset_to(origin))
 }
 
@@ -228,8 +216,8 @@ pub proof fn moving_views_changes_no_marks(
         before,
         after,
         view,
-        offset_to(one.origins[Int(view)]),
-        offset_to(other.origins[Int(view)]),
+        offset_to(one.origins.get(view)),
+        offset_to(other.origins.get(view)),
       )
     }
   }

@@ -1,13 +1,13 @@
 // The result of marking one file, and the verdict and the scores that follow from it.
-import ./drawing { Point, Segment, Style, View }
+import ./drawing { Segment, Style, View }
 import ./mistakes { Mistake }
-import ./placement { in_place }
+import ./placement { Origins }
 
 pub data Marks {
   right: Map<Segment, Style>,  // the units that were drawn correctly
   mistakes: Map<Segment, Mistake>,
-  is_in_pieces: Bool = false,           // only a puzzle's answer can be
-  origins: [Point; 3] = [in_place; 3],  // where each of `View.all` is marked from
+  is_in_pieces: Bool = false,  // only a puzzle's answer can be
+  origins: Origins = Origins {},
 }
 
 pub type Verdict = correct | not_yet | in_pieces

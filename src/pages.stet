@@ -62,7 +62,7 @@ pub fn corrections(solid: Solid, marks: Marks) -> Sheet {
   score = marks.score()
   var summary = "{verdict}: {score.right} of {score.out_of} units of line are right."
   for view in View.all {
-    origin = marks.origins[Int(view)]
+    origin = marks.origins.get(view)
     if origin != in_place {
       summary.add("\nYour {view.name} view is marked from {origin}, as if that were 0,0.")
     }

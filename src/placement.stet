@@ -8,6 +8,34 @@ import ./sliding {
 // The origin of a view that isn't slid.
 pub const in_place = Point { x: 0, y: 0 }
 
+// The point of the student's grid that each view is marked from, as if it were 0,0.
+pub data Origins { front: Point = in_place, top: Point = in_place, side: Point = in_place }
+
+pub fn Origins.get(self, view: View) -> Point {
+  match view {
+    :front => @front
+    :top => @top
+    :side => @side
+  }
+}
+
+// A view that was `given` on the worksheet stays in place.
+pub fn find_origins(expected: Drawing, attempt: Drawing, given: [View]) -> Origins {
+  claim every view: View {
+    if given.has(view) or is_left_out(attempt, view) {
+      result.get(view) == in_place
+    } else {
+      is_best(expected, attempt, view, offset_to(result.get(view)))
+    }
+  }
+
+  Origins {
+    front: if given.has(:front) { in_place } else { find_origin(expected, attempt, :front) },
+    top: if given.has(:top) { in_place } else { find_origin(expected, attempt, :top) },
+    side: if given.has(:side) { in_place } else { find_origin(expected, attempt, :side) },
+  }
+}
+
 // The drawn units that an origin lays on the correct view's lines, and those in the right style.
 data Matches { on_lines: Int = 0, in_style: Int = 0 }
 
@@ -106,18 +134,17 @@ fn fit_by_origin(expected: Drawing, attempt: Drawing, view: View) -> Map<Point, 
   fits
 }
 
-// Returns the attempt with each view slid so that its origin is at 0,0. `origins` is in the order
-// of `View.all`.
-pub fn slide(attempt: Drawing, origins: [Point; 3]) -> Drawing {
+// Returns the attempt with each view slid so that its origin is at 0,0.
+pub fn slide(attempt: Drawing, origins: Origins) -> Drawing {
   claim every view: View {
-    is_moved(result, attempt, view, offset_to(origins[Int(view)]))
+    is_moved(result, attempt, view, offset_to(origins.get(view)))
   }
 
   var slid = Drawing.new()
   for unit, style in attempt.styles {
     invariant every other: Segment {
       slid.style_at(other)
-        == if landing(other, offset_to(origins[Int(other.view)])) is some(drawn)
+        == if landing(other, offset_to(origins.get(other.view))) is some(drawn)
             and not _rest.has(drawn) {
               attempt.style_at(drawn)
             } else {
@@ -126,10 +153,10 @@ pub fn slide(attempt: Drawing, origins: [Point; 3]) -> Drawing {
     }
 
     invariant every done, _ in attempt.styles {
-      _rest.has(done) or landing(done, opposite(offset_to(origins[Int(done.view)]))) is not none
+      _rest.has(done) or landing(done, opposite(offset_to(origins.get(done.view)))) is not none
     }
 
-    Point { x, y } = origins[Int(unit.view)]
+    Point { x, y } = origins.get(unit.view)
     slid.add(
       match unit.direction {
         :horizontal => Segment { ..unit, level: unit.level - y, start: unit.start - x }

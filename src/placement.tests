@@ -44,7 +44,8 @@ test "the origin has the most units on the lines, then the most in style, and th
   var ranks = List<(Int, Int, Int, Int, Int)>()
   for x in -4..=6 {
     for y in -4..=6 {
-      slid = slide(attempt, [Point { x, y }; 3]).styles
+      origin = Point { x, y }
+      slid = slide(attempt, Origins { front: origin, top: origin, side: origin }).styles
       on_lines = slid.count((unit, _) => correct.styles.has(unit))
       in_style = slid.count((unit, style) => correct.style_at(unit) == style)
       ranks.push((-on_lines, -in_style, (x - corner.x).abs() + (y - corner.y).abs(), x, y))
