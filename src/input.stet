@@ -1,4 +1,4 @@
-// What the two kinds of input file share: comments, line numbers and the way of refusing one.
+// What solids, attempts and answers share: comments, line numbers and the way of refusing a file.
 
 pub data Invalid { line_number: Int?, reason: Text }
 

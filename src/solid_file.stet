@@ -1,5 +1,6 @@
-// A solid as text: its layers from the bottom up, with a blank line between them. Each is seen from
-// above, so its last row is the front. `#` is a cube and `.` is a gap.
+// A solid as text, which is how a teacher writes one and how a student answers a puzzle. Its layers
+// go from the bottom up, with a blank line between them. Each is seen from above, so its last row
+// is the front. `#` is a cube and `.` is a gap.
 import ./input { Invalid, Line }
 import ./shape { is_one_piece, is_tight }
 import ./solid { Bounds, Cube, Solid }
@@ -23,7 +24,11 @@ spec fn is_comment_in_layer(lines: [Line], at: Int) -> Bool {
   }
 }
 
-spec fn has_rows_in_line(lines: [Line]) -> Bool {
+spec fn has_comment_in_layer(lines: [Line]) -> Bool {
+  any at in 0..lines.size { is_comment_in_layer(lines, at) }
+}
+
+spec fn are_rows_indented_alike(lines: [Line]) -> Bool {
   every one in lines {
     every other in lines {
       if kind(one) is :row and kind(other) is :row { one.indent == other.indent }
@@ -31,19 +36,14 @@ spec fn has_rows_in_line(lines: [Line]) -> Bool {
   }
 }
 
-spec fn keeps_the_limits(lines: [Line]) -> Bool {
-  has_rows_in_line(lines) and every at in 0..lines.size { not is_comment_in_layer(lines, at) }
-}
-
+// Reads a teacher's solid, which has to be in one piece. The empty space around it is dropped.
 pub fn parse(text: Str) -> Solid {
   claim if succeeds { is_tight(result) and is_one_piece(result) }
-  claim if succeeds { keeps_the_limits(input.lines(text)) }
+  claim if succeeds { are_rows_indented_alike(input.lines(text)) }
+  claim if succeeds { not has_comment_in_layer(input.lines(text)) }
 
-  lines = input.lines(text)
-  check_comments(lines)
-  layers = split_layers(lines)
-  for layer in layers { check_shape(layer, layers[0]) }
-
+  layers = read_layers(text)
+  check_solid_layers(layers)
   cubes = cubes_in(layers)
   if cubes.is_empty() {
     fail Invalid { line_number: none, reason: "there are no cubes" }
@@ -65,22 +65,12 @@ pub fn parse(text: Str) -> Solid {
 // Reads a student's answer to a puzzle whose sheet has these bounds. Its cubes stay where they were
 // put, and there may be loose ones, or none.
 pub fn parse_answer(text: Str, bounds: Bounds) -> Solid {
-  claim if succeeds {
-    result.bounds == bounds and keeps_the_limits(input.lines(text))
-  }
+  claim if succeeds { result.bounds == bounds }
+  claim if succeeds { are_rows_indented_alike(input.lines(text)) }
+  claim if succeeds { not has_comment_in_layer(input.lines(text)) }
 
-  lines = input.lines(text)
-  check_comments(lines)
-  layers = split_layers(lines)
-  for z, layer in layers {
-    invariant every done in layers[..z] {
-      every row in done { row.indent == layers[0][0].indent }
-    }
-
-    for row in layer { check_row(row, layers[0][0]) }
-  }
-
-  check_size(layers, bounds)
+  layers = read_layers(text)
+  check_answer_layers(layers, bounds)
   var answer = Solid.empty(bounds)
   for cube in cubes_in(layers) { answer.add(cube) }
   answer
@@ -99,9 +89,15 @@ fn cubes_in(layers: [Layer]) -> List<Cube> {
   cubes
 }
 
+fn read_layers(text: Str) -> List<Layer> {
+  lines = input.lines(text)
+  check_comments(lines)
+  split_layers(lines)
+}
+
 // A comment's line between two rows may have been meant to start a new layer.
 fn check_comments(lines: [Line]) {
-  claim fails == any at in 0..lines.size { is_comment_in_layer(lines, at) }
+  claim fails == has_comment_in_layer(lines)
 
   var last_row: Size? = none  // A blank line clears this.
   for at, line in lines {
@@ -154,27 +150,56 @@ fn split_layers(lines: [Line]) -> List<Layer> {
   layers
 }
 
-// Padding a short row or layer, or moving a row into line, would mean guessing where its cubes were
-// meant to be.
-fn check_shape(layer: Layer, first: Layer) {
-  claim if succeeds {
-    every row in layer { row.indent == first[0].indent }
-  }
-
-  width = first[0].content.size
-  for row in layer {
-    check_row(row, first[0])
-    if row.content.size != width {
-      fail row.invalid("this row is {row.content.size} wide, but the first is {width}")
+spec fn are_layers_indented_alike(layers: [Layer]) -> Bool {
+  every layer in layers {
+    every row in layer {
+      not layers[0].is_empty() and row.indent == layers[0][0].indent
     }
-  }
-
-  if layer.size != first.size {
-    rows = layer.size.with_noun("row", "rows")
-    fail layer[0].invalid("this layer has {rows}, but the first has {first.size}")
   }
 }
 
+// A solid's layers all have the size of its first. Padding a short row or layer would mean guessing
+// where its cubes were meant to be.
+fn check_solid_layers(layers: [Layer]) {
+  claim if succeeds { are_layers_indented_alike(layers) }
+
+  first = layers.first() else return
+  (width, depth) = (first[0].content.size, first.size)
+  (first_width, first_depth) = ("the first is {width}", "the first has {depth}")
+  for layer in layers {
+    for row in layer {
+      check_row(row, first[0])
+      check_width(row, width, first_width)
+    }
+
+    check_depth(layer, depth, first_depth)
+  }
+}
+
+// An answer has the size of the puzzle's sheet. Unlike a solid, it's refused for a bad symbol or
+// indent even if an earlier row has the wrong size.
+fn check_answer_layers(layers: [Layer], bounds: Bounds) {
+  claim if succeeds { are_layers_indented_alike(layers) }
+
+  for z, layer in layers {
+    invariant are_layers_indented_alike(layers[..z])
+
+    for row in layer { check_row(row, layers[0][0]) }
+  }
+
+  puzzle_size = "the puzzle has {size_in_words(bounds)}"
+  for layer in layers {
+    for row in layer { check_width(row, bounds.width, puzzle_size) }
+    check_depth(layer, bounds.depth, puzzle_size)
+  }
+
+  if layers.size != bounds.height {
+    found = layers.size.with_noun("layer", "layers")
+    fail Invalid { line_number: none, reason: "this answer has {found}, but {puzzle_size}" }
+  }
+}
+
+// Moving a row into line would mean guessing where its cubes were meant to be.
 fn check_row(row: Line, first: Line) {
   claim if succeeds { row.indent == first.indent }
 
@@ -187,22 +212,17 @@ fn check_row(row: Line, first: Line) {
   }
 }
 
-fn check_size(layers: [Layer], bounds: Bounds) {
-  size = size_in_words(bounds)
-  for layer in layers {
-    if layer.first_where(row => row.content.size != bounds.width) is some(row) {
-      fail row.invalid("this row is {row.content.size} wide, but the puzzle has {size}")
-    }
-
-    if layer.size != bounds.depth {
-      rows = layer.size.with_noun("row", "rows")
-      fail layer[0].invalid("this layer has {rows}, but the puzzle has {size}")
-    }
+// `expected` says where the width comes from, as in "the first is 3".
+fn check_width(row: Line, width: Int, expected: Str) {
+  if row.content.size != width {
+    fail row.invalid("this row is {row.content.size} wide, but {expected}")
   }
+}
 
-  if layers.size != bounds.height {
-    found = layers.size.with_noun("layer", "layers")
-    fail Invalid { line_number: none, reason: "this answer has {found}, but the puzzle has {size}" }
+fn check_depth(layer: Layer, depth: Int, expected: Str) {
+  if layer.size != depth {
+    rows = layer.size.with_noun("row", "rows")
+    fail layer[0].invalid("this layer has {rows}, but {expected}")
   }
 }
 
