@@ -1,12 +1,10 @@
 #!/usr/bin/env python3
 """Checks that the built program, $PROGRAM, soon finishes its search on plates with holes."""
 import itertools
-import os
 import random
-import resource
-import subprocess
 
-# This is processor time, so that a busy machine doesn't fail a run.
+from program import run
+
 MAX_SECONDS = 10
 NONE_FOUND = (
     "No second solid found\n\nNo solid that differs by up to 3 cubes has the same three views.\n")
@@ -48,17 +46,8 @@ def as_text(cubes, size, steps=(1, 1, 1)):
         for z in layers)
 
 
-def limit_time():
-    resource.setrlimit(resource.RLIMIT_CPU, (MAX_SECONDS, MAX_SECONDS))
-
-
-def run(command, solid, *options):
-    with open("solid", "w") as file:
-        file.write(solid)
-    result = subprocess.run([os.environ["PROGRAM"], command, "solid", *options],
-                            capture_output=True, text=True, preexec_fn=limit_time)
-    assert result.returncode >= 0, f"{command} was stopped, with a limit of {MAX_SECONDS} s"
-    return result.returncode, result.stdout, result.stderr
+def run_in_time(command, solid, *options):
+    return run(command, "solid", *options, files={"solid": solid}, max_seconds=MAX_SECONDS)
 
 
 for size, holes in [(14, range(2, 13, 2)), (16, range(2, 15, 2)), (20, range(3, 16, 3)),
@@ -68,18 +57,19 @@ for size, holes in [(14, range(2, 13, 2)), (16, range(2, 15, 2)), (20, range(3, 
     # The three plates are alike, so turning a bracket only moves its corner.
     for steps in itertools.product((1, -1), repeat=3):
         solid = as_text(bracket(size, holes), size, steps)
-        assert run("ambiguity", solid) == (0, NONE_FOUND, ""), steps
-        code, sheet, warning = run("puzzle", solid)
+        assert run_in_time("ambiguity", solid) == (0, NONE_FOUND, ""), steps
+        code, sheet, warning = run_in_time("puzzle", solid)
         assert (code, warning) == (0, "") and f"Layer {size}" in sheet, steps
 
 # With one cube moved out of its wall, the bracket has a second solid three changes away.
 dented = bracket(14, range(2, 13, 2)) ^ {(0, 1, 2), (1, 1, 2)}
 twin = dented ^ {(0, 0, 2), (1, 0, 2), (0, 1, 2)}
-assert run("ambiguity", as_text(dented, 14), "--bare") == (1, as_text(twin, 14), "")
+assert run_in_time("ambiguity", as_text(dented, 14), "--bare") == (1, as_text(twin, 14), "")
 
 # The bracket with the most holes comes first, and then other solids of its kind.
 rng = random.Random(1)
 for number in range(13):
     print("solid", number, flush=True)
     cubes = random_plates(rng, 30) if number else bracket(30, range(2, 29, 2))
-    assert run("ambiguity", as_text(cubes, 30, rng.choices((1, -1), k=3))) == (0, NONE_FOUND, "")
+    solid = as_text(cubes, 30, rng.choices((1, -1), k=3))
+    assert run_in_time("ambiguity", solid) == (0, NONE_FOUND, "")

@@ -5,9 +5,9 @@ The model tries every set of changes, with no pruning. A solid is a number with 
 place, and has a border of gaps so that every column has four neighbors.
 """
 import itertools
-import os
 import random
-import subprocess
+
+from program import run
 
 # The changes to the nearest second solid, and the rows. Few random solids need more than two.
 FAR_FROM_A_TWIN = [
@@ -99,11 +99,8 @@ def is_twin(other, lines, first_to_compare):
 
 
 def search(solid, size, *options):
-    with open("solid", "w") as file:
-        file.write(as_text(solid, size))
-    command = [os.environ["PROGRAM"], "ambiguity", "solid", "--bare", *options]
-    result = subprocess.run(command, capture_output=True, text=True)
-    assert (result.returncode, result.stderr) == (int(result.stdout != ""), ""), result
+    result = run("ambiguity", "solid", "--bare", *options, files={"solid": as_text(solid, size)})
+    assert (result.exit_code, result.stderr) == (int(result.stdout != ""), ""), result
     return parse(result.stdout, size) if result.stdout else None
 
 

@@ -5,9 +5,9 @@ This groups them all by their views, and so knows each one's nearest twin withou
 built program, $PROGRAM, is run on all that have a twin, and on a sample of the rest.
 """
 import itertools
-import os
-import subprocess
 from collections import defaultdict
+
+from program import run
 
 SIZES = (3, 2, 3)
 PLACES = list(itertools.product(*map(range, SIZES)))
@@ -65,14 +65,11 @@ assert ambiguous and unique
 
 for group in ambiguous + unique:
     for cubes in group:
-        with open("solid", "w") as file:
-            file.write(as_text(cubes))
-        command = [os.environ["PROGRAM"], "ambiguity", "solid", "--bare", "--changes", "18"]
-        result = subprocess.run(command, capture_output=True, text=True)
+        result = run("ambiguity", "solid", "--bare", "--changes", "18", files={"solid": as_text(cubes)})
 
         twins = [twin for twin in group if twin != cubes]
         fewest = min((len(twin ^ cubes) for twin in twins), default=None)
         expected = [(1, as_text(twin)) for twin in twins if len(twin ^ cubes) == fewest]
-        assert (result.returncode, result.stdout) in (expected or [(0, "")]), (as_text(cubes), result)
+        assert (result.exit_code, result.stdout) in (expected or [(0, "")]), (as_text(cubes), result)
 
 print(f"{sum(map(len, ambiguous))} ambiguous solids and {len(unique)} others agree")
