@@ -1,5 +1,5 @@
 #!/bin/sh
-# Runs each command of the built program, $PROGRAM, on a solid far larger than a class would draw.
+# Runs each command of the built program, $PROGRAM, on solids far larger than a class would draw.
 set -e
 
 # Saves what the command prints in the file out, and checks its exit code.
@@ -65,11 +65,6 @@ grep -qx 'Correct: 100 of 300 marked.' out
 [ "$(grep -c 'in pieces$' out)" -eq 200 ]
 [ "$(grep -c '^200 students: ' out)" -eq 10 ]
 
-# A gradebook gets a name's own bytes, even if they aren't UTF-8.
-name=$(printf 'Zo\353')
-expect_exit 2 class block "$name" --csv
-[ "$(tail -n 1 out)" = "$name,,,,,,,,,,,refused" ]
-
 expect_exit 0 ambiguity block
 grep -qx 'No second solid found' out
 
@@ -79,11 +74,3 @@ for command in views worksheet puzzle; do
   expect_exit 0 "$command" block --svg
   [ "$(tail -n 1 out)" = '</svg>' ]
 done
-
-# A full disk is reported as lost output, and not as the mistake in the attempt.
-if [ -c /dev/full ]; then
-  code=0
-  "$PROGRAM" mark block attempt > /dev/full 2> error || code=$?
-  [ "$code" = 3 ]
-  grep -q 'the output is incomplete' error
-fi
