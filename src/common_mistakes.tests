@@ -2,6 +2,7 @@ import random
 import ./drawing { Direction, Drawing, View }
 import ./line_file
 import ./marking
+import ./samples { with_slips }
 
 fn found(expected: Str, attempts: [Str]) -> List<Text> {
   views = line_file.parse(expected, 9)
@@ -22,34 +23,14 @@ test "different mistakes in one place aren't a common one" {
 
 const grid = 3
 
-// Returns a copy of the drawing with some units left out, restyled or added.
-fn with_slips(original: Drawing, rate: F64, edit rng: random.Rng) -> Drawing {
-  var changed = Drawing.new()
-  for view in View.all {
-    for direction in Direction.all {
-      for at in 0..grid * grid {
-        unit = Segment { view, direction, level: at / grid, start: at % grid }
-        drawn = if rng.chance(rate) {
-          drawing.Style.all.get(rng.below(3))
-        } else {
-          original.style_at(unit)
-        }
-
-        if drawn is some(style) { changed.add(unit, style) }
-      }
-    }
-  }
-
-  changed
-}
-
-// Follows the ticket's words, by walking along every line of the grid in the order of the list.
+// The model walks along every line of the grid, in the order that ties are listed. It lengthens a
+// common mistake for as long as the very same students have it.
 fn slow_find(class: [Marks]) -> List<CommonMistake> {
   var lines = List<CommonMistake>()
   for view in View.all {
     for kind in Mistake.all {
       for direction in Direction.all {
-        for level in 0..grid {
+        for level in 0..=grid {
           var previous = List<Int>()
           for start in 0..grid {
             unit = Segment { view, direction, level, start }
@@ -75,11 +56,11 @@ fn slow_find(class: [Marks]) -> List<CommonMistake> {
 
 test "matches a slow model, on classes whose students copy from each other" (seed: u32) {
   var rng = random.new(seed)
-  views = with_slips(Drawing.new(), 0.8, edit rng)
-  copied = with_slips(views, 0.7, edit rng)
+  views = with_slips(Drawing.new(), grid, 0.8, edit rng)
+  copied = with_slips(views, grid, 0.7, edit rng)
   var class = List<Marks>()
   for _ in 0..rng.below(7) {
-    class.push(marking.mark(views, with_slips(copied, 0.3, edit rng), []))
+    class.push(marking.mark(views, with_slips(copied, grid, 0.3, edit rng), []))
   }
 
   expect find(class) == slow_find(class)
@@ -87,8 +68,8 @@ test "matches a slow model, on classes whose students copy from each other" (see
 
 test "if everyone hands in the same lines, the common mistakes are mark's corrections" (seed: u32) {
   var rng = random.new(seed)
-  views = with_slips(Drawing.new(), 0.8, edit rng)
-  marks = marking.mark(views, with_slips(views, 0.7, edit rng), [])
+  views = with_slips(Drawing.new(), grid, 0.8, edit rng)
+  marks = marking.mark(views, with_slips(views, grid, 0.7, edit rng), [])
   expect find([marks, marks]).map(line => (line.stroke, line.kind))
     == mistakes.corrections(marks.mistakes)
 }

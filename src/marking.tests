@@ -2,7 +2,7 @@ import random
 import ./line_file
 import ./mistakes { corrections }
 import ./projection { project }
-import ./samples { moved, random_solid, spoiled }
+import ./samples { moved, random_attempt, random_solid }
 
 fn marked(expected: Str, attempt: Str, given: [View] = []) -> Marks {
   mark(line_file.parse(expected, 9), line_file.parse(attempt, 9), given)
@@ -95,7 +95,7 @@ test "moving the views changes neither the score nor the corrections, anywhere" 
   solid = random_solid(seed)
 
   // Another solid's views often fit equally well in several places.
-  attempt = each(spoiled(solid, slips), project(random_solid(slips)))
+  attempt = each(random_attempt(solid, slips), project(random_solid(slips)))
   before = mark_anywhere(project(solid), attempt, [])
   after = mark_anywhere(project(solid), moved_at_random(attempt, moves), [])
   expect (after.score(), listed(after)) == (before.score(), listed(before))

@@ -4,7 +4,7 @@ import ./drawing { Direction, Drawing, Segment, Style }
 import ./line_file
 import ./marking
 import ./plain_text
-import ./samples { random_solid, spoiled }
+import ./samples { random_attempt, random_solid }
 
 fn printed(page: Sheet) -> Text { plain_text.render(page, :third_angle) }
 
@@ -86,7 +86,7 @@ test "the corrections give the score, and list and mark just the wrong units" (
   slips: u32,
 ) {
   solid = random_solid(seed)
-  (correct, attempt) = (project(solid), spoiled(solid, slips))
+  (correct, attempt) = (project(solid), random_attempt(solid, slips))
   text = printed(corrections(solid, marking.mark(correct, attempt, [])))
 
   units = Set.of(correct.styles.keys() + attempt.styles.keys())

@@ -1,6 +1,6 @@
 import ./line_file
 import ./projection { project }
-import ./samples { moved, random_solid, spoiled }
+import ./samples { moved, random_attempt, random_solid }
 
 fn origin_of(expected: Str, attempt: Str) -> Text {
   "{find_origin(line_file.parse(expected, 9), line_file.parse(attempt, 9), :front)}"
@@ -39,7 +39,7 @@ test "the origin has the most units on the lines, then the most in style, and th
 ) {
   solid = random_solid(seed)
   correct = project(solid)
-  attempt = each(spoiled(solid, slips), project(random_solid(slips))).only([view])
+  attempt = each(random_attempt(solid, slips), project(random_solid(slips))).only([view])
   corner = bottom_left(attempt, view) else in_place
   var ranks = List<(Int, Int, Int, Int, Int)>()
   for x in -4..=6 {

@@ -25,27 +25,27 @@ pub fn random_solid(seed: u32) -> Solid {
   Solid.of(cubes)
 }
 
-// Returns the correct views with some units left out, restyled or added, anywhere on the grid.
-pub fn spoiled(solid: Solid, seed: u32) -> Drawing {
-  var rng = random.new(seed), attempt = Drawing.new()
-  size = sheet.grid_size(solid.bounds)
-  slip_rate = [0.0, 0.01, 0.1, 0.9][rng.below(4)]
+// Returns the drawing with some units left out, restyled or added, anywhere on a grid of this size.
+pub fn with_slips(original: Drawing, size: Int, rate: F64, edit rng: random.Rng) -> Drawing {
+  var attempt = Drawing.new()
   for view in View.all {
     for direction in Direction.all {
       for at in 0..size * (size + 1) {
         unit = Segment { view, direction, level: at / size, start: at % size }
-        drawn = if rng.chance(slip_rate) {
-          Style.all.get(rng.below(3))
-        } else {
-          projection.line_at(solid, unit)
-        }
-
+        drawn = if rng.chance(rate) { Style.all.get(rng.below(3)) } else { original.style_at(unit) }
         if drawn is some(style) { attempt.add(unit, style) }
       }
     }
   }
 
   attempt
+}
+
+// Returns the solid's views with no slips, a few or a great many.
+pub fn random_attempt(solid: Solid, seed: u32) -> Drawing {
+  var rng = random.new(seed)
+  rate = [0.0, 0.01, 0.1, 0.9][rng.below(4)]
+  with_slips(projection.project(solid), sheet.grid_size(solid.bounds), rate, edit rng)
 }
 
 // Returns an attempt's text with the points of one view moved to the right and up.
