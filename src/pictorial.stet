@@ -18,11 +18,19 @@ table Face | outward: Step  | corner: Step  | one: Step     | other: Step   | co
   top      | Step { z: 1 }  | Step { z: 1 } | Step { x: 1 } | Step { y: 1 } | "#e8eff6"
 }
 
-// A cube's coordinates also name its corner that's nearest the origin.
+// How many pixels a step along each axis moves a point on the page, where y runs down.
+const x_step = Pixel { x: 28, y: 8 }
+const y_step = Pixel { x: 17, y: -13 }
+const z_step = Pixel { x: 0, y: -29 }
+
+// A cube's coordinates also name its corner that's nearest the origin. The top of the picture is
+// the back left corner of the top of the bounds.
 fn pixel(bounds: Bounds, corner: Cube) -> Pixel {
   Pixel {
-    x: 28 * corner.x + 17 * corner.y,
-    y: 8 * corner.x + 13 * (bounds.depth - corner.y) + 29 * (bounds.height - corner.z),
+    x: x_step.x * corner.x + y_step.x * corner.y + z_step.x * corner.z,
+    y: x_step.y * corner.x
+      + y_step.y * (corner.y - bounds.depth)
+      + z_step.y * (corner.z - bounds.height),
   }
 }
 
@@ -69,10 +77,11 @@ pub fn picture(solid: Solid) -> Graphic {
     }
   }
 
+  // The label is just below the middle of the front's bottom edge.
   foot = pixel(bounds, Cube { x: bounds.width, y: 0, z: 0 })
   shapes.push(graphic.label("front", Pixel {
     x: foot.x / 2 - 4,
-    y: foot.y - 4 * bounds.width + 20,
+    y: foot.y - x_step.y * bounds.width / 2 + 20,
   }))
 
   width = pixel(bounds, Cube { x: bounds.width, y: bounds.depth, z: 0 }).x

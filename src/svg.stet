@@ -8,8 +8,8 @@ import ./projection
 import ./sheet { Layout, Place, Sheet, SolidFigure, ViewsFigure }
 import ./solid { Cube }
 
-const unit = 30  // A multiple of the dashes' period.
-const plan_unit = 18
+const unit_pixels = 30  // A multiple of the dashes' period.
+const plan_square_pixels = 18
 const plans_width = 420
 const grid_color = "#cdd9e5"
 const number_color = "#66788a"
@@ -48,7 +48,7 @@ fn layers(figure: SolidFigure) -> Graphic {
   plans =
     List.filled_by(figure.solid.bounds.height, z => titled(sheet.layer_title(z), plan(figure, z)))
   widest = plans.map(piece => piece.width).max() else panic("a solid has a layer")
-  graphic.tile(plans, max(plans_width / (widest + plan_unit), 1), plan_unit)
+  graphic.tile(plans, max(plans_width / (widest + plan_square_pixels), 1), plan_square_pixels)
 }
 
 fn plan(figure: SolidFigure, z: Int) -> Graphic {
@@ -57,20 +57,24 @@ fn plan(figure: SolidFigure, z: Int) -> Graphic {
   for y in 0..bounds.depth {
     for x in 0..bounds.width {
       (color, sign) = place_look(figure.place(Cube { x, y, z }))
-      (left, top) = (x * plan_unit, (bounds.depth - 1 - y) * plan_unit)
+      (left, top) = (x * plan_square_pixels, (bounds.depth - 1 - y) * plan_square_pixels)
       shapes.push(
-        "<rect x='{left}' y='{top}' width='{plan_unit}' height='{plan_unit}' fill='{color}' stroke='{number_color}'/>\n"
+        "<rect x='{left}' y='{top}' width='{plan_square_pixels}' height='{plan_square_pixels}' fill='{color}' stroke='{number_color}'/>\n"
       )
       if not sign.is_empty() {
         shapes.push(graphic.label(sign, Pixel {
-          x: left + plan_unit / 2,
-          y: top + plan_unit / 2 + 4,
+          x: left + plan_square_pixels / 2,
+          y: top + plan_square_pixels / 2 + 4,
         }))
       }
     }
   }
 
-  Graphic { width: bounds.width * plan_unit, height: bounds.depth * plan_unit, shapes }
+  Graphic {
+    width: bounds.width * plan_square_pixels,
+    height: bounds.depth * plan_square_pixels,
+    shapes,
+  }
 }
 
 fn views(figure: ViewsFigure, layout: Layout) -> Graphic {
@@ -94,7 +98,7 @@ fn views(figure: ViewsFigure, layout: Layout) -> Graphic {
 data Grid { lowest: Int, across: Int, up: Int }
 
 fn Grid.pixel(self, point: Point) -> Pixel {
-  Pixel { x: 24 + (point.x - @lowest) * unit, y: 10 + (@up - point.y) * unit }
+  Pixel { x: 24 + (point.x - @lowest) * unit_pixels, y: 10 + (@up - point.y) * unit_pixels }
 }
 
 fn Grid.graphic(self) -> Graphic {
@@ -133,8 +137,8 @@ fn view_graphic(figure: ViewsFigure, view: View) -> Graphic {
     // The letter tells mistakes apart on a copy that has no color. It's just past the middle of the
     // first unit, so that two lines from one corner both have room for theirs.
     piece.shapes.push(graphic.label(mistake.letter, match stroke.direction {
-      :horizontal => Pixel { x: from.x + unit / 2 + 3, y: from.y - 5 }
-      :vertical => Pixel { x: from.x + 10, y: from.y - unit / 2 + 1 }
+      :horizontal => Pixel { x: from.x + unit_pixels / 2 + 3, y: from.y - 5 }
+      :vertical => Pixel { x: from.x + 10, y: from.y - unit_pixels / 2 + 1 }
     }))
   }
 

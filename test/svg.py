@@ -8,7 +8,7 @@ from xml.etree import ElementTree
 
 from program import run
 
-UNIT = 30
+UNIT_PIXELS = 30
 LETTER_WIDTH, LETTER_HEIGHT = 10, 9  # An M of 11 pixels, rounded up.
 SYMBOLS = {"#7f9bb8": "#", "#ffffff": ".", "#6cc58a": "+", "#fbe0dd": "-"}
 LAYERS = (".##/#.#", "###/#..", "##./...")
@@ -66,15 +66,16 @@ def read_views(found):
         elif tag == "line" and view:
             if view not in origins:  # The grid is drawn first, and each line is followed by its number.
                 (x, y), lowest = points[0], int(found[at + 1][0].text)
-                origins[view] = (x - lowest * UNIT, y + lowest * UNIT)
+                origins[view] = (x - lowest * UNIT_PIXELS, y + lowest * UNIT_PIXELS)
             left, bottom = origins[view]
             style = "hidden" if element.get("stroke-dasharray") else "visible"
             if element.get("stroke-width") == "9":
                 label, _, [place] = found[at + 1]
-                assert math.dist(place, points[0]) < UNIT
+                assert math.dist(place, points[0]) < UNIT_PIXELS
                 style = label.text
             if element.get("stroke-width") != "1":
-                ends = " ".join(f"{(x - left) / UNIT:g},{(bottom - y) / UNIT:g}" for x, y in points)
+                ends = " ".join(f"{(x - left) / UNIT_PIXELS:g},{(bottom - y) / UNIT_PIXELS:g}"
+                                for x, y in points)
                 lines.append(f"{view} {style} {ends}")
     return sorted(lines), origins
 
