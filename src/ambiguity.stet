@@ -6,7 +6,7 @@
 // places around one piece. It stays within the solid's bounds, since the views fix them.
 part proofs/ambiguity
 
-import ./drawing { Direction, Drawing, Segment, View }
+import ./drawing { Direction, Drawing, Unit, View }
 import ./edges { borders, have_same_views, true_line }
 import ./projection { line_at, outline, project }
 import ./shape { changes_between, differences, have_same_cubes, is_one_piece, share_a_face }
@@ -21,7 +21,7 @@ pub spec fn is_second_solid(solid: Solid, other: Solid) -> Bool {
 // `max_changes`.
 pub fn second_solid(solid: Solid, max_changes: Int) -> Solid? {
   claim if result is some(second) {
-    every segment: Segment { true_line(second, segment) == true_line(solid, segment) }
+    every unit: Unit { true_line(second, unit) == true_line(solid, unit) }
   }
 
   claim if result is some(second) {
@@ -83,8 +83,8 @@ fn propose(solid: Solid, max_changes: Int) -> Solid? {
 }
 
 // Returns true if up to `changes` more changes make the candidate fit, and otherwise leaves it as
-// it was. The next is at one of `places`, and `wrong` has the segments that differ from the target.
-fn Search.try_changes(edit self, places: [Cube], wrong: [Segment], changes: Int) -> Bool {
+// it was. The next is at one of `places`, and `wrong` has the units that differ from the target.
+fn Search.try_changes(edit self, places: [Cube], wrong: [Unit], changes: Int) -> Bool {
   proved require lists_what_is_wrong(wrong, @candidate, @target) and changes >= 1
   proved require every goal: Solid {
     if is_near(self, goal, changes) { has_change_at(self, goal, places) }
@@ -126,7 +126,7 @@ fn Search.try_changes(edit self, places: [Cube], wrong: [Segment], changes: Int)
   false
 }
 
-fn Search.try_place(edit self, place: Cube, wrong: [Segment], changes_left: Int) -> Bool {
+fn Search.try_place(edit self, place: Cube, wrong: [Unit], changes_left: Int) -> Bool {
   proved require lists_what_is_wrong(wrong, @candidate, @target)
   proved require @settled.has(place) and changes_left >= 0
 
@@ -140,7 +140,7 @@ fn Search.try_place(edit self, place: Cube, wrong: [Segment], changes_left: Int)
   claim result or every goal: Solid { not can_reach_by(old self, place, goal, changes_left + 1) }
 
   touched = outline(place)
-  var still_wrong = wrong.filter(segment => not touched.has(segment))
+  var still_wrong = wrong.filter(unit => not touched.has(unit))
   if fewest_changes(still_wrong) > changes_left {
     proof too_much_is_untouched(self, place, still_wrong, changes_left)
     return false
@@ -149,14 +149,14 @@ fn Search.try_place(edit self, place: Cube, wrong: [Segment], changes_left: Int)
   @candidate.toggle(place)
   @changed.push(place)
   proof other_lines_stay(old @candidate, @candidate, place)
-  for at, segment in touched {
+  for at, unit in touched {
     invariant still_wrong.all_distinct(other => other)
-    invariant every other: Segment {
+    invariant every other: Unit {
       still_wrong.has(other)
         == (is_wrong(@candidate, @target, other) and not touched[at..].has(other))
     }
 
-    if line_at(@candidate, segment) != @target.style_at(segment) { still_wrong.push(segment) }
+    if line_at(@candidate, unit) != @target.style_at(unit) { still_wrong.push(unit) }
   }
 
   proof after_a_change(old self, self, place, still_wrong, changes_left)
@@ -170,19 +170,19 @@ fn Search.try_place(edit self, place: Cube, wrong: [Segment], changes_left: Int)
   false
 }
 
-// A change can mend at most two segments of each direction in each view.
-fn fewest_changes(wrong: [Segment]) -> Int {
+// A change can mend at most two units of each direction in each view.
+fn fewest_changes(wrong: [Unit]) -> Int {
   claim needs_at_least(wrong, result)
 
   var counts = [0; 6], most = 0
-  for at, segment in wrong {
+  for at, unit in wrong {
     invariant every view: View {
       every direction: Direction {
         counts[2 * Int(view) + Int(direction)] == count_of_kind(wrong[..at], view, direction)
       }
     }
 
-    edit count = counts[2 * Int(segment.view) + Int(segment.direction)]
+    edit count = counts[2 * Int(unit.view) + Int(unit.direction)]
     count += 1
     most = max(most, count)
   }
@@ -191,7 +191,7 @@ fn fewest_changes(wrong: [Segment]) -> Int {
 }
 
 // Returns none if the candidate fits, and otherwise some places, of which one has to change.
-fn Search.places_to_mend(self, wrong: [Segment]) -> List<Cube>? {
+fn Search.places_to_mend(self, wrong: [Unit]) -> List<Cube>? {
   proved require lists_what_is_wrong(wrong, @candidate, @target)
 
   claim (result is none) == fits(@candidate, @target)
@@ -201,9 +201,9 @@ fn Search.places_to_mend(self, wrong: [Segment]) -> List<Cube>? {
     }
   }
 
-  segment = wrong.first() else return @places_to_join()
-  places = @places_beside(segment)
-  proof some_change_borders(self, segment, places)
+  unit = wrong.first() else return @places_to_join()
+  places = @places_beside(unit)
+  proof some_change_borders(self, unit, places)
   places
 }
 
@@ -233,24 +233,24 @@ fn Search.places_around(self, piece: Set<Cube>) -> List<Cube> {
     .filter(place => @candidate.bounds.holds(place) and not piece.has(place))
 }
 
-fn Search.places_beside(self, segment: Segment) -> List<Cube> {
+fn Search.places_beside(self, unit: Unit) -> List<Cube> {
   claim every place: Cube {
-    result.has(place) == (@candidate.bounds.holds(place) and borders(place, segment))
+    result.has(place) == (@candidate.bounds.holds(place) and borders(place, unit))
   }
 
   bounds = @candidate.bounds
-  (one, other) = projection.squares_beside(segment)
+  (one, other) = projection.squares_beside(unit)
   var places = List<Cube>()
   for side, square in [one, other] {
-    for distance in 0..projection.extent(bounds, segment.view).deep {
+    for distance in 0..projection.extent(bounds, unit.view).deep {
       invariant every cube: Cube {
         places.has(cube)
           == (bounds.holds(cube)
-            and borders(cube, segment)
-            and comes_before(cube, bounds, segment, side, distance))
+            and borders(cube, unit)
+            and comes_before(cube, bounds, unit, side, distance))
       }
 
-      place = projection.cube_behind(bounds, segment.view, square, distance)
+      place = projection.cube_behind(bounds, unit.view, square, distance)
       if bounds.holds(place) { places.push(place) }
     }
   }

@@ -1,12 +1,12 @@
 // Finds the mistakes that several students made in the same place.
-import ./drawing { Segment, Stroke, covers, run_together }
+import ./drawing { Unit, Stroke, covers, run_together }
 import ./marks { Marks }
 import ./mistakes { Mistake }
 
 // `students` has the positions in the class of those who made it, from the first.
 pub data CommonMistake { stroke: Stroke, kind: Mistake, students: List<Int> }
 
-spec fn who_made(class: [Marks], unit: Segment, kind: Mistake) -> [Int] {
+spec fn who_made(class: [Marks], unit: Unit, kind: Mistake) -> [Int] {
   claim result.size == how_many_made(class, unit, kind)
 
   last = class.last() else return []
@@ -14,7 +14,7 @@ spec fn who_made(class: [Marks], unit: Segment, kind: Mistake) -> [Int] {
   if last.mistakes.get(unit) == kind { earlier + [class.size - 1] } else { earlier }
 }
 
-spec fn how_many_made(class: [Marks], unit: Segment, kind: Mistake) -> Int {
+spec fn how_many_made(class: [Marks], unit: Unit, kind: Mistake) -> Int {
   class.count(marks => marks.mistakes.get(unit) == kind)
 }
 
@@ -22,7 +22,7 @@ spec fn how_many_made(class: [Marks], unit: Segment, kind: Mistake) -> Int {
 pub fn find(class: [Marks]) -> List<CommonMistake> {
   // A line's count is right at every one of its units, and it's the same students at each.
   claim every line in result {
-    every unit: Segment {
+    every unit: Unit {
       if covers(line.stroke, unit) {
         line.students.size == how_many_made(class, unit, line.kind)
           and line.students == who_made(class, unit, line.kind)
@@ -30,7 +30,7 @@ pub fn find(class: [Marks]) -> List<CommonMistake> {
     }
   }
 
-  claim every unit: Segment {
+  claim every unit: Unit {
     every kind: Mistake {
       (how_many_made(class, unit, kind) >= 2) == is_listed(result, unit, kind)
     }
@@ -45,7 +45,7 @@ pub fn find(class: [Marks]) -> List<CommonMistake> {
   made = students_by_mistake(class)
   groups = group_units(made)
   prove every key: (Mistake, List<Int>) {
-    every unit: Segment {
+    every unit: Unit {
       (groups.get(key) is some(units) and units.has(unit))
         == (key.1.size >= 2 and who_made(class, unit, key.0) == key.1)
     }
@@ -53,11 +53,9 @@ pub fn find(class: [Marks]) -> List<CommonMistake> {
 
   for (kind, students), units in groups {
     invariant every line in lines {
-      not _rest.has((line.kind, line.students))
-        and line.students.size >= 2
-        and every unit: Segment {
-          if covers(line.stroke, unit) { line.students == who_made(class, unit, line.kind) }
-        }
+      not _rest.has((line.kind, line.students)) and line.students.size >= 2 and every unit: Unit {
+        if covers(line.stroke, unit) { line.students == who_made(class, unit, line.kind) }
+      }
     }
 
     invariant every key, done in groups {
@@ -69,7 +67,7 @@ pub fn find(class: [Marks]) -> List<CommonMistake> {
     lines.append(drawing.join(units.keys()).map(stroke => CommonMistake { stroke, kind, students }))
   }
 
-  prove every unit: Segment {
+  prove every unit: Unit {
     every kind: Mistake {
       if made.get((unit, kind)) is some(students) and students.size >= 2 {
         groups.get((kind, students)) is some(units)
@@ -91,7 +89,7 @@ pub fn find(class: [Marks]) -> List<CommonMistake> {
   )
 }
 
-spec fn is_listed(lines: [CommonMistake], unit: Segment, kind: Mistake) -> Bool {
+spec fn is_listed(lines: [CommonMistake], unit: Unit, kind: Mistake) -> Bool {
   any line in lines { line.kind == kind and covers(line.stroke, unit) }
 }
 
@@ -105,16 +103,16 @@ spec fn are_whole(lines: [CommonMistake]) -> Bool {
   }
 }
 
-fn students_by_mistake(class: [Marks]) -> Map<(Segment, Mistake), List<Int>> {
-  claim every unit: Segment {
+fn students_by_mistake(class: [Marks]) -> Map<(Unit, Mistake), List<Int>> {
+  claim every unit: Unit {
     every kind: Mistake {
       (result.get((unit, kind)) else []) == who_made(class, unit, kind)
     }
   }
 
-  var students = Map<(Segment, Mistake), List<Int>>()
+  var students = Map<(Unit, Mistake), List<Int>>()
   for student, marks in class {
-    invariant every unit: Segment {
+    invariant every unit: Unit {
       every kind: Mistake {
         (students.get((unit, kind)) else []) == who_made(class[..student], unit, kind)
       }
@@ -122,7 +120,7 @@ fn students_by_mistake(class: [Marks]) -> Map<(Segment, Mistake), List<Int>> {
 
     spec before = students
     for unit, kind in marks.mistakes {
-      invariant every other: Segment {
+      invariant every other: Unit {
         every mistake: Mistake {
           (students.get((other, mistake)) else [])
             == (before.get((other, mistake)) else [])
@@ -143,22 +141,20 @@ fn students_by_mistake(class: [Marks]) -> Map<(Segment, Mistake), List<Int>> {
 
 // Two units only belong in one line if the very same students made the mistake, and not just as
 // many.
-fn group_units(
-  made: Map<(Segment, Mistake), List<Int>>,
-) -> Map<(Mistake, List<Int>), Set<Segment>> {
+fn group_units(made: Map<(Unit, Mistake), List<Int>>) -> Map<(Mistake, List<Int>), Set<Unit>> {
   claim every key, _ in result { key.1.size >= 2 }
   claim every key: (Mistake, List<Int>) {
-    every unit: Segment {
+    every unit: Unit {
       (result.get(key) is some(units) and units.has(unit))
         == (key.1.size >= 2 and made.get((unit, key.0)) == key.1)
     }
   }
 
-  var groups = Map<(Mistake, List<Int>), Set<Segment>>()
+  var groups = Map<(Mistake, List<Int>), Set<Unit>>()
   for (unit, kind), students in made {
     invariant every key, _ in groups { key.1.size >= 2 }
     invariant every key: (Mistake, List<Int>) {
-      every other: Segment {
+      every other: Unit {
         (groups.get(key) is some(units) and units.has(other))
           == (key.1.size >= 2
             and made.get((other, key.0)) == key.1

@@ -33,7 +33,7 @@ fn slow_find(class: [Marks]) -> List<CommonMistake> {
         for level in 0..=grid {
           var previous = List<Int>()
           for start in 0..grid {
-            unit = Segment { view, direction, level, start }
+            unit = Unit { view, direction, level, start }
             students = List
               .filled_by(class.size, at => Int(at))
               .filter(at => class[at].mistakes.get(unit) == kind)

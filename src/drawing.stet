@@ -1,5 +1,5 @@
-// The lines of three views. A drawing is kept as segments one unit long, so it doesn't depend on
-// how its lines were divided when they were drawn.
+// The lines of three views. A drawing is kept as separate units, so it doesn't depend on how
+// its lines were divided when they were drawn.
 
 pub type View = front | top | side
 pub type Style = visible | hidden
@@ -8,35 +8,35 @@ pub type Direction = horizontal | vertical
 // A point of a view's grid, counted from its bottom left corner.
 pub data Point { x: Int, y: Int }
 
-// One unit of a grid line. If it's horizontal, `level` is its y and `start` is the x of its left
-// end. If it's vertical, `level` is its x and `start` is the y of its lower end.
-pub data Segment { view: View, direction: Direction, level: Int, start: Int }
+// A piece of line one grid square long. If it's horizontal, `level` is its y and `start` is the x
+// of its left end. If it's vertical, `level` is its x and `start` is the y of its lower end.
+pub data Unit { view: View, direction: Direction, level: Int, start: Int }
 
 // Returns its left or lower end.
-pub fn Segment.first_point(self) -> Point {
+pub fn Unit.first_point(self) -> Point {
   match @direction {
     :horizontal => Point { x: @start, y: @level }
     :vertical => Point { x: @level, y: @start }
   }
 }
 
-// A straight line of any length, which runs from `start` to `end` as a segment does.
+// A straight line of any length, which runs from `start` to `end` as a unit does.
 pub data Stroke { view: View, direction: Direction, level: Int, start: Int, end: Int }
   where start < end
 
-pub type Drawing { pub readonly styles: Map<Segment, Style> }
+pub type Drawing { pub readonly styles: Map<Unit, Style> }
 
 pub fn Drawing.new() -> Drawing { Drawing { styles: Map() } }
 
-pub fn Drawing.style_at(self, segment: Segment) -> Style? { @styles.get(segment) }
+pub fn Drawing.style_at(self, unit: Unit) -> Style? { @styles.get(unit) }
 
-pub fn Drawing.add(edit self, segment: Segment, style: Style) {
-  claim @style_at(segment) == overlaid((old self).style_at(segment), style)
-  claim every other: Segment {
-    other == segment or @style_at(other) == (old self).style_at(other)
+pub fn Drawing.add(edit self, unit: Unit, style: Style) {
+  claim @style_at(unit) == overlaid((old self).style_at(unit), style)
+  claim every other: Unit {
+    other == unit or @style_at(other) == (old self).style_at(other)
   }
 
-  if @style_at(segment) != :visible { @styles[segment] = style }
+  if @style_at(unit) != :visible { @styles[unit] = style }
 }
 
 // Where two lines coincide, a visible one overrides a hidden one.
@@ -45,46 +45,43 @@ pub spec fn overlaid(under: Style?, over: Style) -> Style {
 }
 
 pub fn Drawing.draw(edit self, stroke: Stroke, style: Style) {
-  claim every segment: Segment {
-    @style_at(segment)
-      == if covers(stroke, segment) {
-        overlaid((old self).style_at(segment), style)
+  claim every unit: Unit {
+    @style_at(unit)
+      == if covers(stroke, unit) {
+        overlaid((old self).style_at(unit), style)
       } else {
-        (old self).style_at(segment)
+        (old self).style_at(unit)
       }
   }
 
   for start in stroke.start..stroke.end {
-    invariant every segment: Segment {
-      @style_at(segment)
-        == if covers(stroke, segment) and segment.start < start {
-          overlaid((old self).style_at(segment), style)
+    invariant every unit: Unit {
+      @style_at(unit)
+        == if covers(stroke, unit) and unit.start < start {
+          overlaid((old self).style_at(unit), style)
         } else {
-          (old self).style_at(segment)
+          (old self).style_at(unit)
         }
     }
 
-    @add(
-      Segment { view: stroke.view, direction: stroke.direction, level: stroke.level, start },
-      style,
-    )
+    @add(Unit { view: stroke.view, direction: stroke.direction, level: stroke.level, start }, style)
   }
 }
 
-pub spec fn covers(stroke: Stroke, segment: Segment) -> Bool {
-  segment.view == stroke.view
-    and segment.direction == stroke.direction
-    and segment.level == stroke.level
-    and stroke.start <= segment.start < stroke.end
+pub spec fn covers(stroke: Stroke, unit: Unit) -> Bool {
+  unit.view == stroke.view
+    and unit.direction == stroke.direction
+    and unit.level == stroke.level
+    and stroke.start <= unit.start < stroke.end
 }
 
 pub fn Drawing.of(lines: [(Stroke, Style)]) -> Drawing {
   // Only what the lines cover matters, and not their order or where they begin and end.
-  claim every segment: Segment { result.style_at(segment) == style_of(lines, segment) }
+  claim every unit: Unit { result.style_at(unit) == style_of(lines, unit) }
 
   var drawing = Drawing.new()
   for at, (stroke, style) in lines {
-    invariant every segment: Segment { drawing.style_at(segment) == style_of(lines[..at], segment) }
+    invariant every unit: Unit { drawing.style_at(unit) == style_of(lines[..at], unit) }
 
     drawing.draw(stroke, style)
   }
@@ -92,13 +89,13 @@ pub fn Drawing.of(lines: [(Stroke, Style)]) -> Drawing {
   drawing
 }
 
-pub spec fn is_drawn(lines: [(Stroke, Style)], segment: Segment, style: Style) -> Bool {
-  any line in lines { line.1 == style and covers(line.0, segment) }
+pub spec fn is_drawn(lines: [(Stroke, Style)], unit: Unit, style: Style) -> Bool {
+  any line in lines { line.1 == style and covers(line.0, unit) }
 }
 
-pub spec fn style_of(lines: [(Stroke, Style)], segment: Segment) -> Style? {
-  if is_drawn(lines, segment, :visible) { return :visible }
-  if is_drawn(lines, segment, :hidden) { :hidden } else { none }
+pub spec fn style_of(lines: [(Stroke, Style)], unit: Unit) -> Style? {
+  if is_drawn(lines, unit, :visible) { return :visible }
+  if is_drawn(lines, unit, :hidden) { :hidden } else { none }
 }
 
 // Cutting a line in two changes nothing, whatever is drawn before, between and after its parts.
@@ -109,37 +106,37 @@ pub proof fn parts_count_as_the_whole(
   whole: Stroke,
   style: Style,
   cut: Int,
-  segment: Segment,
+  unit: Unit,
 ) {
   require whole.start < cut < whole.end
 
-  claim style_of(before + [(whole, style)] + between + after, segment) == style_of(
+  claim style_of(before + [(whole, style)] + between + after, unit) == style_of(
     before
       + [(Stroke { ..whole, end: cut }, style)]
       + between
       + [(Stroke { ..whole, start: cut }, style)]
       + after,
-    segment,
+    unit,
   )
 }
 
 pub fn Drawing.only(self, views: [View]) -> Drawing {
-  claim every segment: Segment {
-    result.style_at(segment) == if views.has(segment.view) { @style_at(segment) } else { none }
+  claim every unit: Unit {
+    result.style_at(unit) == if views.has(unit.view) { @style_at(unit) } else { none }
   }
 
-  Drawing { styles: @styles.filter((segment, _) => views.has(segment.view)) }
+  Drawing { styles: @styles.filter((unit, _) => views.has(unit.view)) }
 }
 
 // Returns one view's lines of one style, each as long as it can be.
 pub fn Drawing.strokes(self, view: View, style: Style) -> List<Stroke> {
-  claim every segment: Segment {
-    is_covered(result, segment) == (segment.view == view and @style_at(segment) == style)
+  claim every unit: Unit {
+    is_covered(result, unit) == (unit.view == view and @style_at(unit) == style)
   }
 
   claim are_apart(result)
   claim every stroke in result { stroke.view == view } by {
-    prove is_covered(result, Segment {
+    prove is_covered(result, Unit {
       view: stroke.view,
       direction: stroke.direction,
       level: stroke.level,
@@ -147,15 +144,13 @@ pub fn Drawing.strokes(self, view: View, style: Style) -> List<Stroke> {
     })
   }
 
-  join(@styles.keys().filter(segment => segment.view == view and @style_at(segment) == style))
+  join(@styles.keys().filter(unit => unit.view == view and @style_at(unit) == style))
 }
 
 // Returns all the lines, view by view.
 pub fn Drawing.lines(self) -> List<(Stroke, Style)> {
-  claim every segment: Segment {
-    every style: Style {
-      is_drawn(result, segment, style) == (@style_at(segment) == style)
-    }
+  claim every unit: Unit {
+    every style: Style { is_drawn(result, unit, style) == (@style_at(unit) == style) }
   }
 
   // No unit is listed twice, and no line is cut in two.
@@ -179,8 +174,8 @@ pub spec fn are_whole(lines: [(Stroke, Style)]) -> Bool {
   }
 }
 
-pub spec fn is_covered(strokes: [Stroke], segment: Segment) -> Bool {
-  any stroke in strokes { covers(stroke, segment) }
+pub spec fn is_covered(strokes: [Stroke], unit: Unit) -> Bool {
+  any stroke in strokes { covers(stroke, unit) }
 }
 
 // Whether two strokes overlap or meet end to end, so that they could be drawn as one.
@@ -204,17 +199,17 @@ spec fn ends_by(stroke: Stroke, view: View, direction: Direction, level: Int, at
     <= (Int(view), Int(direction), level, at)
 }
 
-// Joins segments that follow on from each other. They can be in any order.
-pub fn join(segments: [Segment]) -> List<Stroke> {
-  proved require segments.all_distinct(segment => segment)
+// Joins units that follow on from each other. They can be in any order.
+pub fn join(units: [Unit]) -> List<Stroke> {
+  proved require units.all_distinct(unit => unit)
 
-  claim every segment: Segment { is_covered(result, segment) == segments.has(segment) }
+  claim every unit: Unit { is_covered(result, unit) == units.has(unit) }
   claim are_apart(result)
 
   var strokes = List<Stroke>()
-  sorted = segments.sorted_by(it => (Int(it.view), Int(it.direction), it.level, it.start))
-  for at, segment in sorted {
-    invariant every other: Segment { is_covered(strokes, other) == sorted[..at].has(other) }
+  sorted = units.sorted_by(it => (Int(it.view), Int(it.direction), it.level, it.start))
+  for at, unit in sorted {
+    invariant every other: Unit { is_covered(strokes, other) == sorted[..at].has(other) }
     invariant every later in 0..strokes.size {
       every earlier in 0..later {
         ends_by(
@@ -231,7 +226,7 @@ pub fn join(segments: [Segment]) -> List<Stroke> {
       ends_by(last, sorted[at].view, sorted[at].direction, sorted[at].level, sorted[at].start)
     }
 
-    Segment { view, direction, level, start } = segment
+    Unit { view, direction, level, start } = unit
     var stroke = Stroke { view, direction, level, start, end: start + 1 }
     if strokes.last() is some(last)
         and (last.view, last.direction, last.level, last.end) == (view, direction, level, start) {
@@ -262,8 +257,8 @@ pub fn Stroke.between(view: View, a: Point, b: Point) -> Stroke? {
 }
 
 pub fn Stroke.ends(self) -> (Point, Point) {
-  claim every segment: Segment {
-    covers(self, segment) == (segment.view == @view and lies_between(segment, result.0, result.1))
+  claim every unit: Unit {
+    covers(self, unit) == (unit.view == @view and lies_between(unit, result.0, result.1))
   }
 
   match @direction {
@@ -272,10 +267,10 @@ pub fn Stroke.ends(self) -> (Point, Point) {
   }
 }
 
-pub spec fn lies_between(segment: Segment, from: Point, to: Point) -> Bool {
-  match segment.direction {
-    :horizontal => from.y == segment.level == to.y and from.x <= segment.start < to.x
-    :vertical => from.x == segment.level == to.x and from.y <= segment.start < to.y
+pub spec fn lies_between(unit: Unit, from: Point, to: Point) -> Bool {
+  match unit.direction {
+    :horizontal => from.y == unit.level == to.y and from.x <= unit.start < to.x
+    :vertical => from.x == unit.level == to.x and from.y <= unit.start < to.y
   }
 }
 

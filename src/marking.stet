@@ -2,7 +2,7 @@
 // first, and then the promises about them that aren't among their own claims.
 part proofs/marking
 
-import ./drawing { Drawing, Segment, Style, View }
+import ./drawing { Drawing, Unit, Style, View }
 import ./edges { true_line }
 import ./marks { Marks, Score }
 import ./mistakes { Mistake, mistake }
@@ -14,10 +14,10 @@ import ./sliding {
 }
 import ./solid { Solid }
 
-pub spec fn marked_units(drawing: Drawing, given: [View]) -> [Segment] {
+pub spec fn marked_units(drawing: Drawing, given: [View]) -> [Unit] {
   opaque
 
-  claim every unit: Segment {
+  claim every unit: Unit {
     result.has(unit) == (drawing.style_at(unit) is not none and not given.has(unit.view))
   }
 
@@ -28,27 +28,27 @@ pub spec fn marked_units(drawing: Drawing, given: [View]) -> [Segment] {
 
 // The views that were `given` on the worksheet aren't marked.
 pub fn mark(expected: Drawing, attempt: Drawing, given: [View]) -> Marks {
-  claim every segment: Segment {
-    result.mistakes.get(segment)
-      == if given.has(segment.view) {
+  claim every unit: Unit {
+    result.mistakes.get(unit)
+      == if given.has(unit.view) {
         none
       } else {
-        mistake(expected.style_at(segment), attempt.style_at(segment))
+        mistake(expected.style_at(unit), attempt.style_at(unit))
       }
   }
 
   // Nobody is corrected for a right line, and no wrong line gets past.
-  claim every segment: Segment {
-    given.has(segment.view)
-      or result.mistakes.has(segment) == (attempt.style_at(segment) != expected.style_at(segment))
+  claim every unit: Unit {
+    given.has(unit.view)
+      or result.mistakes.has(unit) == (attempt.style_at(unit) != expected.style_at(unit))
   }
 
-  claim every segment: Segment {
-    result.right.get(segment)
-      == if given.has(segment.view) or attempt.style_at(segment) != expected.style_at(segment) {
+  claim every unit: Unit {
+    result.right.get(unit)
+      == if given.has(unit.view) or attempt.style_at(unit) != expected.style_at(unit) {
         none
       } else {
-        expected.style_at(segment)
+        expected.style_at(unit)
       }
   }
 
@@ -61,46 +61,46 @@ pub fn mark(expected: Drawing, attempt: Drawing, given: [View]) -> Marks {
       + marked_units(attempt, given).count(unit => expected.style_at(unit) is none)
 
   // Full marks are for the right lines, and for nothing else.
-  claim (result.score().right == result.score().out_of) == every segment: Segment {
-    given.has(segment.view) or attempt.style_at(segment) == expected.style_at(segment)
+  claim (result.score().right == result.score().out_of) == every unit: Unit {
+    given.has(unit.view) or attempt.style_at(unit) == expected.style_at(unit)
   }
 
-  var segments = Set.of(expected.styles.keys())
-  segments.extend(attempt.styles.keys())
+  var in_either = Set.of(expected.styles.keys())
+  in_either.extend(attempt.styles.keys())
 
-  var right = Map<Segment, Style>(), mistakes = Map<Segment, Mistake>()
-  units = segments.keys()
-  for at, segment in units {
-    invariant every unit: Segment {
-      mistakes.get(unit)
-        == if units[..at].has(unit) and not given.has(unit.view) {
-          mistake(expected.style_at(unit), attempt.style_at(unit))
+  var right = Map<Unit, Style>(), mistakes = Map<Unit, Mistake>()
+  units = in_either.keys()
+  for at, unit in units {
+    invariant every other: Unit {
+      mistakes.get(other)
+        == if units[..at].has(other) and not given.has(other.view) {
+          mistake(expected.style_at(other), attempt.style_at(other))
         } else {
           none
         }
     }
 
-    invariant every unit: Segment {
-      right.get(unit)
-        == if units[..at].has(unit)
-            and not given.has(unit.view)
-            and attempt.style_at(unit) == expected.style_at(unit) {
-              expected.style_at(unit)
+    invariant every other: Unit {
+      right.get(other)
+        == if units[..at].has(other)
+            and not given.has(other.view)
+            and attempt.style_at(other) == expected.style_at(other) {
+              expected.style_at(other)
             } else {
               none
             }
     }
 
     invariant right.size == units[..at].count(
-      unit => not given.has(unit.view) and attempt.style_at(unit) == expected.style_at(unit)
+      other => not given.has(other.view) and attempt.style_at(other) == expected.style_at(other)
     )
-    invariant right.size + mistakes.size == units[..at].count(unit => not given.has(unit.view))
+    invariant right.size + mistakes.size == units[..at].count(other => not given.has(other.view))
 
-    if given.has(segment.view) { continue }
-    style = expected.style_at(segment)
-    match mistake(style, attempt.style_at(segment)) {
-      some(kind) => mistakes[segment] = kind
-      none => right[segment] = style else panic("a right unit is in both drawings")
+    if given.has(unit.view) { continue }
+    style = expected.style_at(unit)
+    match mistake(style, attempt.style_at(unit)) {
+      some(kind) => mistakes[unit] = kind
+      none => right[unit] = style else panic("a right unit is in both drawings")
     }
   }
 
@@ -114,7 +114,7 @@ pub fn mark_anywhere(expected: Drawing, attempt: Drawing, given: [View]) -> Mark
     == every view: View { given.has(view) or is_same_view(expected, attempt, view) }
 
   // A mistake has the correct drawing's numbers, and is real from the origin that's reported.
-  claim every unit: Segment {
+  claim every unit: Unit {
     result.mistakes.get(unit)
       == if given.has(unit.view) {
         none
@@ -126,7 +126,7 @@ pub fn mark_anywhere(expected: Drawing, attempt: Drawing, given: [View]) -> Mark
       }
   }
 
-  claim every unit: Segment {
+  claim every unit: Unit {
     result.right.get(unit)
       == if given.has(unit.view) or result.mistakes.has(unit) {
         none
@@ -147,7 +147,7 @@ pub fn mark_anywhere(expected: Drawing, attempt: Drawing, given: [View]) -> Mark
   slid = slide(attempt, origins)
   prove every view: View {
     given.has(view)
-      or is_same_view(expected, attempt, view) == every unit: Segment {
+      or is_same_view(expected, attempt, view) == every unit: Unit {
         unit.view != view or slid.style_at(unit) == expected.style_at(unit)
       }
   } by {
@@ -163,11 +163,11 @@ pub fn mark_anywhere(expected: Drawing, attempt: Drawing, given: [View]) -> Mark
 pub fn mark_answer(expected: Drawing, answer: Solid) -> Marks {
   claim (result.verdict() == :correct)
     == (is_one_piece(answer)
-      and every segment: Segment { true_line(answer, segment) == expected.style_at(segment) })
+      and every unit: Unit { true_line(answer, unit) == expected.style_at(unit) })
 
   claim (result.verdict() == :in_pieces) == not is_one_piece(answer)
-  claim every segment: Segment {
-    result.mistakes.get(segment) == mistake(expected.style_at(segment), true_line(answer, segment))
+  claim every unit: Unit {
+    result.mistakes.get(unit) == mistake(expected.style_at(unit), true_line(answer, unit))
   }
 
   Marks { ..mark(expected, project(answer), []), is_in_pieces: answer.loose_cube() is not none }
@@ -179,7 +179,7 @@ pub proof fn right_lines_get_only_corrections_of_style(
   attempt: Drawing,
   given: [View],
   move: Offset,
-  unit: Segment,
+  unit: Unit,
 ) {
   require not given.has(unit.view), are_lines_moved(expected, attempt, unit.view, move)
 
@@ -208,7 +208,7 @@ pub proof fn moving_views_changes_no_marks(
   }
 
   (one, other) = (mark_anywhere(expected, before, given), mark_anywhere(expected, after, given))
-  prove every unit: Segment { one.mistakes.get(unit) == other.mistakes.get(unit) } by {
+  prove every unit: Unit { one.mistakes.get(unit) == other.mistakes.get(unit) } by {
     view = unit.view
     if not given.has(view) {
       sliding.best_origins_agree(

@@ -50,9 +50,9 @@ test "the score counts the units that are right, out of those in either drawing"
   (expected, attempt) = (project(random_solid(one)), project(random_solid(other)))
   result = mark(expected, attempt, [])
   expect result.score().right
-    == expected.styles.count((segment, style) => attempt.styles.get(segment) == style)
+    == expected.styles.count((unit, style) => attempt.styles.get(unit) == style)
   expect result.score().out_of
-    == expected.styles.size + attempt.styles.count((segment, _) => not expected.styles.has(segment))
+    == expected.styles.size + attempt.styles.count((unit, _) => not expected.styles.has(unit))
   expect corrections(result.mistakes).sum(((stroke, _)) => stroke.end - stroke.start)
     == result.mistakes.size
 }

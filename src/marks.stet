@@ -1,11 +1,11 @@
 // The result of marking one file, and the verdict and the scores that follow from it.
-import ./drawing { Segment, Style, View }
+import ./drawing { Unit, Style, View }
 import ./mistakes { Mistake }
 import ./placement { Origins }
 
 pub data Marks {
-  right: Map<Segment, Style>,  // the units that were drawn correctly
-  mistakes: Map<Segment, Mistake>,
+  right: Map<Unit, Style>,  // the units that were drawn correctly
+  mistakes: Map<Unit, Mistake>,
   is_in_pieces: Bool = false,  // only a puzzle's answer can be
   origins: Origins = Origins {},
 }

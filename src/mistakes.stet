@@ -1,5 +1,5 @@
 // The ways in which a unit of line can be wrong, and the corrections that a student is given.
-import ./drawing { Segment, Stroke, Style, covers, run_together }
+import ./drawing { Unit, Stroke, Style, covers, run_together }
 
 pub table Mistake   | letter: Str | wording: Str {
   missing_visible   | "M"         | "a visible line is missing"
@@ -24,10 +24,10 @@ pub table mistake(expected: Style?, drawn: Style?) -> Mistake? {
 }
 
 // Returns the mistakes view by view, joined into lines that are as long as they can be.
-pub fn corrections(mistakes: Map<Segment, Mistake>) -> List<(Stroke, Mistake)> {
-  claim every segment: Segment {
+pub fn corrections(mistakes: Map<Unit, Mistake>) -> List<(Stroke, Mistake)> {
+  claim every unit: Unit {
     every kind: Mistake {
-      is_listed(result, segment, kind) == (mistakes.get(segment) == kind)
+      is_listed(result, unit, kind) == (mistakes.get(unit) == kind)
     }
   }
 
@@ -36,23 +36,23 @@ pub fn corrections(mistakes: Map<Segment, Mistake>) -> List<(Stroke, Mistake)> {
 
   var lines = List<(Stroke, Mistake)>()
   for at, kind in Mistake.all {
-    invariant every segment: Segment {
+    invariant every unit: Unit {
       every other: Mistake {
-        is_listed(lines, segment, other) == (Int(other) < at and mistakes.get(segment) == other)
+        is_listed(lines, unit, other) == (Int(other) < at and mistakes.get(unit) == other)
       }
     }
 
     invariant every line in lines { Int(line.1) < at }
 
-    segments = mistakes.keys().filter(segment => mistakes.get(segment) == kind)
-    lines.append(drawing.join(segments).map(stroke => (stroke, kind)))
+    units = mistakes.keys().filter(unit => mistakes.get(unit) == kind)
+    lines.append(drawing.join(units).map(stroke => (stroke, kind)))
   }
 
   lines.sorted_by(((stroke, _)) => Int(stroke.view))
 }
 
-pub spec fn is_listed(lines: [(Stroke, Mistake)], segment: Segment, kind: Mistake) -> Bool {
-  any line in lines { line.1 == kind and covers(line.0, segment) }
+pub spec fn is_listed(lines: [(Stroke, Mistake)], unit: Unit, kind: Mistake) -> Bool {
+  any line in lines { line.1 == kind and covers(line.0, unit) }
 }
 
 pub spec fn are_listed_apart(lines: [(Stroke, Mistake)]) -> Bool {

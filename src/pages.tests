@@ -1,6 +1,6 @@
 // These tests read a printed sheet back, as a student would, to cover the way from the proved
 // drawings and marks to the page.
-import ./drawing { Direction, Drawing, Segment, Style }
+import ./drawing { Direction, Drawing, Unit, Style }
 import ./line_file
 import ./marking
 import ./plain_text
@@ -9,9 +9,9 @@ import ./samples { random_attempt, random_solid }
 fn printed(page: Sheet) -> Text { plain_text.render(page, :third_angle) }
 
 // Returns what's printed on each unit of the views' grids, unless that's blank.
-fn read_views(text: Str) -> Map<Segment, Text> {
+fn read_views(text: Str) -> Map<Unit, Text> {
   rows = text.lines()
-  var symbols = Map<Segment, Text>()
+  var symbols = Map<Unit, Text>()
   for (view, title) in [(View.front, "  Front"), (:top, "  Top"), (:side, "  Right side")] {
     heading = rows.find_where(row => row.contains(title)) else panic("each view has a title")
     left = rows[heading].cut_text(title).0.size + 2
@@ -21,12 +21,12 @@ fn read_views(text: Str) -> Map<Segment, Text> {
       row = heading + 1 + 2 * (height - y)
       for x in 0..numbers.words().count() {
         if x + 1 < numbers.words().count() {
-          symbols[Segment { view, direction: :horizontal, level: y, start: x }] =
+          symbols[Unit { view, direction: :horizontal, level: y, start: x }] =
             rows[row].pad_end(99)[left + 4 * x + 1..][..3]
         }
 
         if y > 0 {
-          symbols[Segment { view, direction: :vertical, level: x, start: y - 1 }] =
+          symbols[Unit { view, direction: :vertical, level: x, start: y - 1 }] =
             rows[row + 1].pad_end(99)[left + 4 * x..][..1]
         }
       }
@@ -46,7 +46,7 @@ fn symbol_for(direction: Direction, style: Style?, letter: Str?) -> Text {
   "{end}{letter else "-"}{end}"
 }
 
-fn symbols_for(views: Drawing) -> Map<Segment, Text> {
+fn symbols_for(views: Drawing) -> Map<Unit, Text> {
   Map.of_pairs(views.styles.map((unit, style) => (unit, symbol_for(unit.direction, style, none))))
 }
 
@@ -68,8 +68,8 @@ table correction_for(correct: Style?, drawn: Style?) -> (Str, Str) {
 }
 
 // Returns the letter and the wording for each unit that the list of corrections covers.
-fn read_corrections(text: Str) -> Map<Segment, Text> {
-  var corrections = Map<Segment, Text>()
+fn read_corrections(text: Str) -> Map<Unit, Text> {
+  var corrections = Map<Unit, Text>()
   for row in text.lines() {
     (place, wording) = row.cut_text(": ")
     [letter, view, from, "to", to] = place.words().list() else continue
@@ -90,7 +90,7 @@ test "the corrections give the score, and list and mark just the wrong units" (
   text = printed(corrections(solid, marking.mark(correct, attempt, [])))
 
   units = Set.of(correct.styles.keys() + attempt.styles.keys())
-  var listed = Map<Segment, Text>(), marked = symbols_for(correct)
+  var listed = Map<Unit, Text>(), marked = symbols_for(correct)
   for unit in units {
     if correct.style_at(unit) == attempt.style_at(unit) { continue }
     (letter, wording) = correction_for(correct.style_at(unit), attempt.style_at(unit))

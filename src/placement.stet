@@ -1,5 +1,5 @@
 // Finds where on the grid a student has put a view, and slides it to the correct drawing's place.
-import ./drawing { Drawing, Point, Segment, View }
+import ./drawing { Drawing, Point, Unit, View }
 import ./sliding {
   Fit, Offset, beats_all, fit, is_best, is_bottom_left, is_int, is_left_out, is_moved, landing,
   offset_to, opposite, rank, unit_fit,
@@ -142,7 +142,7 @@ pub fn slide(attempt: Drawing, origins: Origins) -> Drawing {
 
   var slid = Drawing.new()
   for unit, style in attempt.styles {
-    invariant every other: Segment {
+    invariant every other: Unit {
       slid.style_at(other)
         == if landing(other, offset_to(origins.get(other.view))) is some(drawn)
             and not _rest.has(drawn) {
@@ -159,8 +159,8 @@ pub fn slide(attempt: Drawing, origins: Origins) -> Drawing {
     Point { x, y } = origins.get(unit.view)
     slid.add(
       match unit.direction {
-        :horizontal => Segment { ..unit, level: unit.level - y, start: unit.start - x }
-        :vertical => Segment { ..unit, level: unit.level - x, start: unit.start - y }
+        :horizontal => Unit { ..unit, level: unit.level - y, start: unit.start - x }
+        :vertical => Unit { ..unit, level: unit.level - x, start: unit.start - y }
       },
       style,
     )

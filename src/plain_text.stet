@@ -1,5 +1,5 @@
 // Renders a sheet for a terminal, in ASCII.
-import ./drawing { Direction, Segment, Style, View }
+import ./drawing { Direction, Unit, Style, View }
 import ./projection
 import ./sheet { Layout, Place, Sheet, SolidFigure, ViewsFigure }
 import ./solid { Cube }
@@ -98,19 +98,9 @@ fn view_panel(figure: ViewsFigure, view: View) -> Panel {
     var on_line = "{y} ".pad_start(margin), below = " ".repeat(margin)
     for x in figure.lowest..=extent.across {
       on_line.add(point_symbol(figure, view, x, y))
-      on_line.add(segment_symbol(figure, Segment {
-        view,
-        direction: :horizontal,
-        level: y,
-        start: x,
-      }))
+      on_line.add(unit_symbol(figure, Unit { view, direction: :horizontal, level: y, start: x }))
 
-      below.add(segment_symbol(figure, Segment {
-        view,
-        direction: :vertical,
-        level: x,
-        start: y - 1,
-      }))
+      below.add(unit_symbol(figure, Unit { view, direction: :vertical, level: x, start: y - 1 }))
 
       below.add("   ")
     }
@@ -133,22 +123,22 @@ table line_symbol(direction: Direction, style: Style?) -> Str {
   :vertical   | none           => " "
 }
 
-fn segment_symbol(figure: ViewsFigure, segment: Segment) -> Text {
-  line = line_symbol(segment.direction, figure.drawing.style_at(segment))
-  mistake = figure.mistakes.get(segment) else return line
+fn unit_symbol(figure: ViewsFigure, unit: Unit) -> Text {
+  line = line_symbol(unit.direction, figure.drawing.style_at(unit))
+  mistake = figure.mistakes.get(unit) else return line
   middle = line.size / 2
   "{line[..middle]}{mistake.letter}{line[middle + 1..]}"
 }
 
 fn point_symbol(figure: ViewsFigure, view: View, x: Int, y: Int) -> Str {
-  sideways = [x - 1, x].filter_map(start => figure.drawing.style_at(Segment {
+  sideways = [x - 1, x].filter_map(start => figure.drawing.style_at(Unit {
     view,
     direction: :horizontal,
     level: y,
     start,
   }))
 
-  upright = [y - 1, y].filter_map(start => figure.drawing.style_at(Segment {
+  upright = [y - 1, y].filter_map(start => figure.drawing.style_at(Unit {
     view,
     direction: :vertical,
     level: x,

@@ -56,7 +56,7 @@ fn with_extra_units(units: [(Direction, Int, Int)]) -> Text {
   cube = solid_file.parse("#")
   var attempt = projection.project(cube)
   for (direction, level, start) in units {
-    attempt.add(Segment { view: :front, direction, level, start }, :visible)
+    attempt.add(Unit { view: :front, direction, level, start }, :visible)
   }
 
   render(pages.corrections(cube, marking.mark(projection.project(cube), attempt, [])), :third_angle)

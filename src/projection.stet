@@ -1,8 +1,8 @@
 // Derives the three views of a solid.
 //
-// Behind each square of a view is a column of cubes and gaps. A segment lies between two squares,
+// Behind each square of a view is a column of cubes and gaps. A unit lies between two squares,
 // so only their two columns decide its line.
-import ./drawing { Direction, Drawing, Point, Segment, Style, View }
+import ./drawing { Direction, Drawing, Point, Unit, Style, View }
 import ./edges { borders, is_edge, is_filled, is_in_sight, true_line }
 import ./solid { Bounds, Cube, Solid }
 
@@ -28,10 +28,10 @@ pub fn cube_behind(bounds: Bounds, view: View, square: Point, distance: Int) -> 
   }
 }
 
-// Returns the squares on the two sides of a segment.
-pub fn squares_beside(segment: Segment) -> (Point, Point) {
-  Segment { level, start, .. } = segment
-  match segment.direction {
+// Returns the squares on the two sides of a unit.
+pub fn squares_beside(unit: Unit) -> (Point, Point) {
+  Unit { level, start, .. } = unit
+  match unit.direction {
     :horizontal => (Point { x: start, y: level - 1 }, Point { x: start, y: level })
     :vertical => (Point { x: level - 1, y: start }, Point { x: level, y: start })
   }
@@ -39,29 +39,29 @@ pub fn squares_beside(segment: Segment) -> (Point, Point) {
 
 // The nearest edge is where the two columns first differ. It's hidden if they both have a cube in
 // front of that.
-pub fn line_at(solid: Solid, segment: Segment) -> Style? {
-  claim result == true_line(solid, segment)
+pub fn line_at(solid: Solid, unit: Unit) -> Style? {
+  claim result == true_line(solid, unit)
 
-  (one, other) = squares_beside(segment)
+  (one, other) = squares_beside(unit)
   var is_covered = false
-  for distance in 0..extent(solid.bounds, segment.view).deep {
+  for distance in 0..extent(solid.bounds, unit.view).deep {
     invariant every nearer in 0..distance {
-      is_filled(solid, segment, 0, nearer) == is_filled(solid, segment, 1, nearer)
+      is_filled(solid, unit, 0, nearer) == is_filled(solid, unit, 1, nearer)
     }
 
-    invariant is_covered == not is_in_sight(solid, segment, distance)
+    invariant is_covered == not is_in_sight(solid, unit, distance)
 
-    in_one = solid.has(cube_behind(solid.bounds, segment.view, one, distance))
-    in_other = solid.has(cube_behind(solid.bounds, segment.view, other, distance))
+    in_one = solid.has(cube_behind(solid.bounds, unit.view, one, distance))
+    in_other = solid.has(cube_behind(solid.bounds, unit.view, other, distance))
 
     // The code reads a column as the definitions do.
-    prove in_one == is_filled(solid, segment, 0, distance)
+    prove in_one == is_filled(solid, unit, 0, distance)
 
     // The second column is read in the same way as the first.
-    prove in_other == is_filled(solid, segment, 1, distance)
+    prove in_other == is_filled(solid, unit, 1, distance)
 
     // The columns agree up to here, so there's an edge just if they now differ.
-    prove is_edge(solid, segment, distance) == (in_one != in_other)
+    prove is_edge(solid, unit, distance) == (in_one != in_other)
     if in_one != in_other {
       return if is_covered { :hidden } else { :visible }
     }
@@ -73,53 +73,53 @@ pub fn line_at(solid: Solid, segment: Segment) -> Style? {
 }
 
 // Returns the outline of a cube in each view. No other line depends on whether that cube is there.
-pub fn outline(cube: Cube) -> [Segment; 12] {
-  claim every segment: Segment { result.has(segment) == borders(cube, segment) }
-  claim result.all_distinct(segment => segment)
+pub fn outline(cube: Cube) -> [Unit; 12] {
+  claim every unit: Unit { result.has(unit) == borders(cube, unit) }
+  claim result.all_distinct(unit => unit)
 
   Cube { x, y, z } = cube
   [
-    Segment { view: :front, direction: :horizontal, level: z, start: x },
-    Segment { view: :front, direction: :horizontal, level: z + 1, start: x },
-    Segment { view: :front, direction: :vertical, level: x, start: z },
-    Segment { view: :front, direction: :vertical, level: x + 1, start: z },
-    Segment { view: :top, direction: :horizontal, level: y, start: x },
-    Segment { view: :top, direction: :horizontal, level: y + 1, start: x },
-    Segment { view: :top, direction: :vertical, level: x, start: y },
-    Segment { view: :top, direction: :vertical, level: x + 1, start: y },
-    Segment { view: :side, direction: :horizontal, level: z, start: y },
-    Segment { view: :side, direction: :horizontal, level: z + 1, start: y },
-    Segment { view: :side, direction: :vertical, level: y, start: z },
-    Segment { view: :side, direction: :vertical, level: y + 1, start: z },
+    Unit { view: :front, direction: :horizontal, level: z, start: x },
+    Unit { view: :front, direction: :horizontal, level: z + 1, start: x },
+    Unit { view: :front, direction: :vertical, level: x, start: z },
+    Unit { view: :front, direction: :vertical, level: x + 1, start: z },
+    Unit { view: :top, direction: :horizontal, level: y, start: x },
+    Unit { view: :top, direction: :horizontal, level: y + 1, start: x },
+    Unit { view: :top, direction: :vertical, level: x, start: y },
+    Unit { view: :top, direction: :vertical, level: x + 1, start: y },
+    Unit { view: :side, direction: :horizontal, level: z, start: y },
+    Unit { view: :side, direction: :horizontal, level: z + 1, start: y },
+    Unit { view: :side, direction: :vertical, level: y, start: z },
+    Unit { view: :side, direction: :vertical, level: y + 1, start: z },
   ]
 }
 
 pub fn project(solid: Solid) -> Drawing {
-  claim every segment: Segment { result.style_at(segment) == true_line(solid, segment) }
+  claim every unit: Unit { result.style_at(unit) == true_line(solid, unit) }
 
-  var segments = Set<Segment>()
+  var units = Set<Unit>()
   for cube in solid.cubes {
     invariant every done in solid.cubes {
-      _rest.has(done) or every segment: Segment {
-        if borders(done, segment) { segments.has(segment) }
+      _rest.has(done) or every unit: Unit {
+        if borders(done, unit) { units.has(unit) }
       }
     }
 
-    segments.extend(outline(cube))
+    units.extend(outline(cube))
   }
 
-  prove every segment: Segment { segments.has(segment) or true_line(solid, segment) is none } by {
-    edges.every_line_borders_a_cube(solid, segment)
+  prove every unit: Unit { units.has(unit) or true_line(solid, unit) is none } by {
+    edges.every_line_borders_a_cube(solid, unit)
   }
 
   var views = Drawing.new()
-  for segment in segments {
-    invariant every other: Segment {
+  for unit in units {
+    invariant every other: Unit {
       views.style_at(other)
-        == if segments.has(other) and not _rest.has(other) { true_line(solid, other) } else { none }
+        == if units.has(other) and not _rest.has(other) { true_line(solid, other) } else { none }
     }
 
-    if line_at(solid, segment) is some(style) { views.add(segment, style) }
+    if line_at(solid, unit) is some(style) { views.add(unit, style) }
   }
 
   views

@@ -44,8 +44,8 @@ fn is_unobstructed(solid: Solid, corner: Vector, axis: Int, eye: Eye) -> Bool {
   true
 }
 
-fn model_views(solid: Solid) -> Map<Segment, Style> {
-  var styles = Map<Segment, Style>()
+fn model_views(solid: Solid) -> Map<Unit, Style> {
+  var styles = Map<Unit, Style>()
   for place in Bounds { width: 5, depth: 5, height: 5 }.places() {
     corner = [place.x, place.y, place.z]
     for axis in 0..3 {
@@ -54,16 +54,16 @@ fn model_views(solid: Solid) -> Map<Segment, Style> {
         if axis == eye.sight { continue }  // It's seen as a point.
 
         (x, y) = (corner[eye.right], corner[eye.up])
-        segment = if axis == eye.right {
-          Segment { view: eye.view, direction: :horizontal, level: y, start: x }
+        unit = if axis == eye.right {
+          Unit { view: eye.view, direction: :horizontal, level: y, start: x }
         } else {
-          Segment { view: eye.view, direction: :vertical, level: x, start: y }
+          Unit { view: eye.view, direction: :vertical, level: x, start: y }
         }
 
         if is_unobstructed(solid, corner, axis, eye) {
-          styles[segment] = :visible
-        } else if not styles.has(segment) {
-          styles[segment] = :hidden
+          styles[unit] = :visible
+        } else if not styles.has(unit) {
+          styles[unit] = :hidden
         }
       }
     }
@@ -86,7 +86,7 @@ test "larger solids match the model" (seed: u32) {
 
 fn count_of(text: Str, view: View, style: Style) -> Int {
   project(solid_file.parse(text)).styles
-    .count((segment, drawn) => segment.view == view and drawn == style)
+    .count((unit, drawn) => unit.view == view and drawn == style)
 }
 
 test "a block has only its outline" {
@@ -101,7 +101,7 @@ test "a sealed hollow is dashed in every view" {
 }
 
 test "a step is visible from the right only if it faces right, and overrides one behind it" {
-  tread = Segment { view: :side, direction: :horizontal, level: 1, start: 0 }
+  tread = Unit { view: :side, direction: :horizontal, level: 1, start: 0 }
   expect line_at(solid_file.parse("##\n\n#."), tread) == :visible
   expect line_at(solid_file.parse("##\n\n.#"), tread) == :hidden
   expect line_at(solid_file.parse("###\n\n.#."), tread) == :visible

@@ -1,6 +1,6 @@
 // Solids and attempts for the other tests. The solids needn't be in one piece.
 import random
-import ./drawing { Direction, Drawing, Segment, Style, View }
+import ./drawing { Direction, Drawing, Unit, Style, View }
 import ./projection
 import ./sheet
 import ./solid { Bounds, Cube, Solid }
@@ -31,7 +31,7 @@ pub fn with_slips(original: Drawing, size: Int, rate: F64, edit rng: random.Rng)
   for view in View.all {
     for direction in Direction.all {
       for at in 0..size * (size + 1) {
-        unit = Segment { view, direction, level: at / size, start: at % size }
+        unit = Unit { view, direction, level: at / size, start: at % size }
         drawn = if rng.chance(rate) { Style.all.get(rng.below(3)) } else { original.style_at(unit) }
         if drawn is some(style) { attempt.add(unit, style) }
       }

@@ -1,5 +1,5 @@
 // What a command puts on the page, apart from how that's rendered.
-import ./drawing { Drawing, Segment, View }
+import ./drawing { Drawing, Unit, View }
 import ./mistakes { Mistake }
 import ./solid { Bounds, Cube, Solid }
 
@@ -14,7 +14,7 @@ pub data SolidFigure { solid: Solid, original: Solid? = none }
 pub data ViewsFigure {
   grid: Bounds,
   drawing: Drawing,
-  mistakes: Map<Segment, Mistake> = Map(),
+  mistakes: Map<Unit, Mistake> = Map(),
   lowest: Int = 0,  // the number of each grid's first line, both across and up
 }
 
@@ -28,11 +28,7 @@ pub fn student_grid(bounds: Bounds) -> Bounds {
 }
 
 // The grid is the student's, grown to hold any extra line that was slid off it with its view.
-pub fn marked_views(
-  bounds: Bounds,
-  drawing: Drawing,
-  mistakes: Map<Segment, Mistake>,
-) -> ViewsFigure {
+pub fn marked_views(bounds: Bounds, drawing: Drawing, mistakes: Map<Unit, Mistake>) -> ViewsFigure {
   var lowest = 0, size: Size = grid_size(bounds)
   for unit, _ in mistakes {
     lowest = min(lowest, min(unit.level, unit.start))

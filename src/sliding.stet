@@ -2,7 +2,7 @@
 // module, and it shares no function with the code that they check.
 part proofs/sliding
 
-import ./drawing { Drawing, Point, Segment, Style, View }
+import ./drawing { Drawing, Point, Unit, Style, View }
 
 // A move to the right and up, of any size.
 pub spec data Offset { x: Int, y: Int }
@@ -11,33 +11,33 @@ pub spec fn offset_to(point: Point) -> Offset { Offset { x: point.x, y: point.y 
 
 pub spec fn opposite(move: Offset) -> Offset { Offset { x: -move.x, y: -move.y } }
 
-pub spec fn across(unit: Segment) -> Int {
+pub spec fn across(unit: Unit) -> Int {
   if unit.direction == :horizontal { unit.start } else { unit.level }
 }
 
-pub spec fn up(unit: Segment) -> Int {
+pub spec fn up(unit: Unit) -> Int {
   if unit.direction == :horizontal { unit.level } else { unit.start }
 }
 
 pub spec fn is_int(number: Int) -> Bool { Int.min_value() <= number <= Int.max_value() }
 
 // Where a move takes a unit, unless that's beyond the reach of any drawing.
-pub spec fn landing(unit: Segment, move: Offset) -> Segment? {
+pub spec fn landing(unit: Unit, move: Offset) -> Unit? {
   (x, y) = (across(unit) + move.x, up(unit) + move.y)
   if not (is_int(x) and is_int(y)) { return none }
   match unit.direction {
-    :horizontal => Segment { ..unit, level: y, start: x }
-    :vertical => Segment { ..unit, level: x, start: y }
+    :horizontal => Unit { ..unit, level: y, start: x }
+    :vertical => Unit { ..unit, level: x, start: y }
   }
 }
 
-pub spec fn style_after(drawing: Drawing, unit: Segment, move: Offset) -> Style? {
+pub spec fn style_after(drawing: Drawing, unit: Unit, move: Offset) -> Style? {
   drawing.styles.get(try landing(unit, move))
 }
 
 // Whether one view of `after` is just that view of `before`, moved as a whole.
 pub spec fn is_moved(before: Drawing, after: Drawing, view: View, move: Offset) -> Bool {
-  every unit: Segment {
+  every unit: Unit {
     if unit.view == view {
       style_after(after, unit, move) == before.styles.get(unit)
         and style_after(before, unit, opposite(move)) == after.styles.get(unit)
@@ -47,7 +47,7 @@ pub spec fn is_moved(before: Drawing, after: Drawing, view: View, move: Offset) 
 
 // The same, but for the styles, which may be any.
 pub spec fn are_lines_moved(before: Drawing, after: Drawing, view: View, move: Offset) -> Bool {
-  every unit: Segment {
+  every unit: Unit {
     if unit.view == view {
       (style_after(after, unit, move) is not none) == before.styles.has(unit)
         and (style_after(before, unit, opposite(move)) is not none) == after.styles.has(unit)
@@ -74,12 +74,12 @@ pub spec fn is_bottom_left(drawing: Drawing, view: View, corner: Point) -> Bool 
 // The student's units that lie on the correct view's lines, and those of them in the right style.
 pub spec data Fit { on_lines: Int, in_style: Int }
 
-pub spec fn unit_fit(expected: Drawing, attempt: Drawing, unit: Segment, origin: Offset) -> Fit {
+pub spec fn unit_fit(expected: Drawing, attempt: Drawing, unit: Unit, origin: Offset) -> Fit {
   drawn = style_after(attempt, unit, origin) else return Fit { on_lines: 0, in_style: 0 }
   Fit { on_lines: 1, in_style: if expected.styles.get(unit) == drawn { 1 } else { 0 } }
 }
 
-pub spec fn units_of(drawing: Drawing, view: View) -> [Segment] {
+pub spec fn units_of(drawing: Drawing, view: View) -> [Unit] {
   drawing.styles.keys().filter(unit => unit.view == view)
 }
 
@@ -128,7 +128,7 @@ pub proof fn best_origins_agree(
   require is_same_view(before, after, view)
   require is_best(expected, before, view, one), is_best(expected, after, view, other)
 
-  claim every unit: Segment {
+  claim every unit: Unit {
     if unit.view == view {
       style_after(before, unit, one) == style_after(after, unit, other)
     }
@@ -136,7 +136,7 @@ pub proof fn best_origins_agree(
 
   prove every move: Offset {
     if is_moved(before, after, view, move) {
-      every unit: Segment {
+      every unit: Unit {
         if unit.view == view {
           style_after(before, unit, one) == style_after(after, unit, other)
         }
@@ -177,7 +177,7 @@ pub proof fn right_exactly_if_same(
 ) {
   require is_best(expected, attempt, view, origin), is_moved(slid, attempt, view, origin)
 
-  claim is_same_view(expected, attempt, view) == every unit: Segment {
+  claim is_same_view(expected, attempt, view) == every unit: Unit {
     unit.view != view or slid.style_at(unit) == expected.style_at(unit)
   }
 
@@ -189,7 +189,7 @@ pub proof fn right_exactly_if_same(
     }
   }
 
-  prove is_moved(expected, attempt, view, origin) == every unit: Segment {
+  prove is_moved(expected, attempt, view, origin) == every unit: Unit {
     unit.view != view or slid.style_at(unit) == expected.style_at(unit)
   }
 }

@@ -4,18 +4,17 @@ part of ambiguity
 
 // Whether the solid would do as an answer.
 spec fn fits(solid: Solid, target: Drawing) -> Bool {
-  is_one_piece(solid)
-    and every segment: Segment { true_line(solid, segment) == target.style_at(segment) }
+  is_one_piece(solid) and every unit: Unit { true_line(solid, unit) == target.style_at(unit) }
 }
 
-spec fn is_wrong(candidate: Solid, target: Drawing, segment: Segment) -> Bool {
-  true_line(candidate, segment) != target.style_at(segment)
+spec fn is_wrong(candidate: Solid, target: Drawing, unit: Unit) -> Bool {
+  true_line(candidate, unit) != target.style_at(unit)
 }
 
-// Whether `wrong` has each segment where the candidate differs from the target, once.
-spec fn lists_what_is_wrong(wrong: [Segment], candidate: Solid, target: Drawing) -> Bool {
-  wrong.all_distinct(segment => segment)
-    and every segment: Segment { wrong.has(segment) == is_wrong(candidate, target, segment) }
+// Whether `wrong` has each unit where the candidate differs from the target, once.
+spec fn lists_what_is_wrong(wrong: [Unit], candidate: Solid, target: Drawing) -> Bool {
+  wrong.all_distinct(unit => unit)
+    and every unit: Unit { wrong.has(unit) == is_wrong(candidate, target, unit) }
 }
 
 spec fn is_changed(search: Search, goal: Solid, place: Cube) -> Bool {
@@ -56,12 +55,12 @@ spec fn is_restored(now: Search, before: Search) -> Bool {
     and every place: Cube { now.settled.has(place) == before.settled.has(place) }
 }
 
-spec fn count_of_kind(wrong: [Segment], view: View, direction: Direction) -> Int {
-  wrong.count(segment => segment.view == view and segment.direction == direction)
+spec fn count_of_kind(wrong: [Unit], view: View, direction: Direction) -> Int {
+  wrong.count(unit => unit.view == view and unit.direction == direction)
 }
 
-// Whether one direction of one view has more wrong segments than fewer changes could mend.
-spec fn needs_at_least(wrong: [Segment], changes: Int) -> Bool {
+// Whether one direction of one view has more wrong units than fewer changes could mend.
+spec fn needs_at_least(wrong: [Unit], changes: Int) -> Bool {
   changes <= 0 or any view: View {
     any direction: Direction { count_of_kind(wrong, view, direction) > 2 * (changes - 1) }
   }
@@ -74,26 +73,26 @@ spec fn side_of(cube: Cube, view: View, direction: Direction, side: Int) -> (Int
   if direction == :horizontal { (up + side, across) } else { (across + side, up) }
 }
 
-proof fn a_change_mends_two(wrong: [Segment], places: [Cube], view: View, direction: Direction) {
-  require wrong.all_distinct(segment => segment)
-  require every segment in wrong {
-    any place in places { borders(place, segment) }
+proof fn a_change_mends_two(wrong: [Unit], places: [Cube], view: View, direction: Direction) {
+  require wrong.all_distinct(unit => unit)
+  require every unit in wrong {
+    any place in places { borders(place, unit) }
   }
 
   claim count_of_kind(wrong, view, direction) <= 2 * places.size
 
   pigeonhole(
-    wrong.filter(segment => segment.view == view and segment.direction == direction),
-    segment => (segment.level, segment.start),
+    wrong.filter(unit => unit.view == view and unit.direction == direction),
+    unit => (unit.level, unit.start),
     places.map(place => side_of(place, view, direction, 0))
       + places.map(place => side_of(place, view, direction, 1)),
   )
 }
 
-proof fn enough_places(wrong: [Segment], places: [Cube], changes: Int) {
-  require wrong.all_distinct(segment => segment), needs_at_least(wrong, changes)
-  require every segment in wrong {
-    any place in places { borders(place, segment) }
+proof fn enough_places(wrong: [Unit], places: [Cube], changes: Int) {
+  require wrong.all_distinct(unit => unit), needs_at_least(wrong, changes)
+  require every unit in wrong {
+    any place in places { borders(place, unit) }
   }
 
   claim places.size >= changes
@@ -110,22 +109,22 @@ proof fn untouched_lines_need_other_changes(
   search: Search,
   first: Cube,
   goal: Solid,
-  wrong: [Segment],
+  wrong: [Unit],
   changes: Int,
 ) {
   require fits(goal, search.target), is_changed(search, goal, first)
-  require wrong.all_distinct(segment => segment), needs_at_least(wrong, changes)
-  require every segment in wrong {
-    is_wrong(search.candidate, search.target, segment) and not borders(first, segment)
+  require wrong.all_distinct(unit => unit), needs_at_least(wrong, changes)
+  require every unit in wrong {
+    is_wrong(search.candidate, search.target, unit) and not borders(first, unit)
   }
 
   claim changes_between(search.candidate, goal) > changes
 
   others = differences(search.candidate, goal).filter(place => place != first)
-  prove every segment in wrong {
-    any place in others { borders(place, segment) }
+  prove every unit in wrong {
+    any place in others { borders(place, unit) }
   } by {
-    edges.only_bordering_cubes_change_a_line(search.candidate, goal, segment)
+    edges.only_bordering_cubes_change_a_line(search.candidate, goal, unit)
   }
 
   enough_places(wrong, others, changes)
@@ -135,7 +134,7 @@ proof fn wrong_lines_need_changes(
   candidate: Solid,
   target: Drawing,
   goal: Solid,
-  wrong: [Segment],
+  wrong: [Unit],
   changes: Int,
 ) {
   require fits(goal, target), lists_what_is_wrong(wrong, candidate, target)
@@ -144,10 +143,10 @@ proof fn wrong_lines_need_changes(
   claim changes_between(candidate, goal) >= changes
 
   places = differences(candidate, goal)
-  prove every segment in wrong {
-    any place in places { borders(place, segment) }
+  prove every unit in wrong {
+    any place in places { borders(place, unit) }
   } by {
-    edges.only_bordering_cubes_change_a_line(candidate, goal, segment)
+    edges.only_bordering_cubes_change_a_line(candidate, goal, unit)
   }
 
   enough_places(wrong, places, changes)
@@ -159,19 +158,19 @@ proof fn same_cubes_look_the_same(one: Solid, other: Solid) {
   claim have_same_views(one, other)
   claim is_one_piece(one) == is_one_piece(other)
 
-  prove every segment: Segment { true_line(one, segment) == true_line(other, segment) } by {
-    edges.only_bordering_cubes_change_a_line(one, other, segment)
+  prove every unit: Unit { true_line(one, unit) == true_line(other, unit) } by {
+    edges.only_bordering_cubes_change_a_line(one, other, unit)
   }
 
   prove every part: Set<Cube> { shape.comes_away(one, part) == shape.comes_away(other, part) }
 }
 
 // The first pruning loses no goal.
-proof fn too_much_is_untouched(search: Search, first: Cube, wrong: [Segment], changes_left: Int) {
+proof fn too_much_is_untouched(search: Search, first: Cube, wrong: [Unit], changes_left: Int) {
   require search.settled.has(first)
-  require wrong.all_distinct(segment => segment), needs_at_least(wrong, changes_left + 1)
-  require every segment in wrong {
-    is_wrong(search.candidate, search.target, segment) and not borders(first, segment)
+  require wrong.all_distinct(unit => unit), needs_at_least(wrong, changes_left + 1)
+  require every unit in wrong {
+    is_wrong(search.candidate, search.target, unit) and not borders(first, unit)
   }
 
   claim every goal: Solid { not can_reach_by(search, first, goal, changes_left + 1) } by {
@@ -184,10 +183,10 @@ proof fn too_much_is_untouched(search: Search, first: Cube, wrong: [Segment], ch
 proof fn other_lines_stay(before: Solid, after: Solid, place: Cube) {
   require shape.differ_only_at(before, after, place)
 
-  claim every segment: Segment {
-    borders(place, segment) or true_line(after, segment) == true_line(before, segment)
+  claim every unit: Unit {
+    borders(place, unit) or true_line(after, unit) == true_line(before, unit)
   } by {
-    edges.only_bordering_cubes_change_a_line(before, after, segment)
+    edges.only_bordering_cubes_change_a_line(before, after, unit)
   }
 }
 
@@ -197,7 +196,7 @@ proof fn after_a_change(
   before: Search,
   now: Search,
   first: Cube,
-  wrong: [Segment],
+  wrong: [Unit],
   changes_left: Int,
 ) {
   require has_same_task(now, before),
@@ -259,16 +258,16 @@ proof fn some_change_is_in_bounds(search: Search, places: [Cube], changes: Int) 
 }
 
 // Every goal has a change beside a line that's wrong.
-proof fn some_change_borders(search: Search, segment: Segment, places: [Cube]) {
-  require is_wrong(search.candidate, search.target, segment)
+proof fn some_change_borders(search: Search, unit: Unit, places: [Cube]) {
+  require is_wrong(search.candidate, search.target, unit)
   require every place: Cube {
-    places.has(place) == (search.candidate.bounds.holds(place) and borders(place, segment))
+    places.has(place) == (search.candidate.bounds.holds(place) and borders(place, unit))
   }
 
   claim every goal: Solid {
     if is_goal(search, goal) { has_change_at(search, goal, places) }
   } by {
-    edges.only_bordering_cubes_change_a_line(search.candidate, goal, segment)
+    edges.only_bordering_cubes_change_a_line(search.candidate, goal, unit)
   }
 }
 
@@ -317,15 +316,9 @@ proof fn every_second_solid_is_a_goal(solid: Solid, search: Search, places: [Cub
 }
 
 // Whether `places_beside` comes to a cube before it gets this far down the column on this side.
-spec fn comes_before(
-  cube: Cube,
-  bounds: Bounds,
-  segment: Segment,
-  side: Int,
-  distance: Int,
-) -> Bool {
-  its_side = side_of(cube, segment.view, segment.direction, 1).0 - segment.level
-  its_distance = match segment.view {
+spec fn comes_before(cube: Cube, bounds: Bounds, unit: Unit, side: Int, distance: Int) -> Bool {
+  its_side = side_of(cube, unit.view, unit.direction, 1).0 - unit.level
+  its_distance = match unit.view {
     :front => cube.y
     :top => bounds.height - 1 - cube.z
     :side => bounds.width - 1 - cube.x

@@ -1,9 +1,9 @@
 // The steps behind the lemmas that compare two solids' views.
 part of edges
 
-spec fn agree_beside(one: Solid, other: Solid, segment: Segment) -> Bool {
+spec fn agree_beside(one: Solid, other: Solid, unit: Unit) -> Bool {
   every cube: Cube {
-    if borders(cube, segment) { one.cubes.has(cube) == other.cubes.has(cube) }
+    if borders(cube, unit) { one.cubes.has(cube) == other.cubes.has(cube) }
   }
 }
 
@@ -12,59 +12,56 @@ spec fn extra_distance(one: Solid, other: Solid, view: View) -> Int {
   if view == :front { 0 } else { thickness(other, view) - thickness(one, view) }
 }
 
-proof fn edges_carry_over(one: Solid, other: Solid, segment: Segment) {
-  require agree_beside(one, other, segment)
+proof fn edges_carry_over(one: Solid, other: Solid, unit: Unit) {
+  require agree_beside(one, other, unit)
 
-  claim if has_edge(one, segment) { has_edge(other, segment) }
-  claim if has_visible_edge(one, segment) { has_visible_edge(other, segment) }
+  claim if has_edge(one, unit) { has_edge(other, unit) }
+  claim if has_visible_edge(one, unit) { has_visible_edge(other, unit) }
 
-  shift = extra_distance(one, other, segment.view)
+  shift = extra_distance(one, other, unit.view)
 
-  prove every distance in 0..thickness(one, segment.view) + 1 {
-    if is_edge(one, segment, distance) {
-      is_edge(other, segment, distance + shift)
-        and 0 <= distance + shift <= thickness(other, segment.view)
-        and (not is_in_sight(one, segment, distance)
-          or is_in_sight(other, segment, distance + shift))
+  prove every distance in 0..thickness(one, unit.view) + 1 {
+    if is_edge(one, unit, distance) {
+      is_edge(other, unit, distance + shift)
+        and 0 <= distance + shift <= thickness(other, unit.view)
+        and (not is_in_sight(one, unit, distance) or is_in_sight(other, unit, distance + shift))
     }
   } by {
-    same_columns(one, other, segment, distance, shift)
-    same_columns(one, other, segment, distance - 1, shift)
+    same_columns(one, other, unit, distance, shift)
+    same_columns(one, other, unit, distance - 1, shift)
     prove every nearer in 0..distance + shift {
-      is_filled(other, segment, 0, nearer) == is_filled(one, segment, 0, nearer - shift)
-        and is_filled(other, segment, 1, nearer) == is_filled(one, segment, 1, nearer - shift)
+      is_filled(other, unit, 0, nearer) == is_filled(one, unit, 0, nearer - shift)
+        and is_filled(other, unit, 1, nearer) == is_filled(one, unit, 1, nearer - shift)
     }
   }
 }
 
-proof fn same_columns(one: Solid, other: Solid, segment: Segment, distance: Int, shift: Int) {
-  require agree_beside(one, other, segment)
-  require shift == extra_distance(one, other, segment.view)
+proof fn same_columns(one: Solid, other: Solid, unit: Unit, distance: Int, shift: Int) {
+  require agree_beside(one, other, unit)
+  require shift == extra_distance(one, other, unit.view)
 
-  claim is_filled(one, segment, 0, distance) == is_filled(other, segment, 0, distance + shift)
-  claim is_filled(one, segment, 1, distance) == is_filled(other, segment, 1, distance + shift)
+  claim is_filled(one, unit, 0, distance) == is_filled(other, unit, 0, distance + shift)
+  claim is_filled(one, unit, 1, distance) == is_filled(other, unit, 1, distance + shift)
 }
 
-// Moves a segment across a row of cubes that's `distance` behind it, to where the row ends.
-spec fn end_of_row(solid: Solid, segment: Segment, distance: Int) -> Segment {
-  require is_filled(solid, segment, 0, distance)
-  decreases solid.bounds.width + solid.bounds.depth + solid.bounds.height - segment.level
+// Moves a unit across a row of cubes that's `distance` behind it, to where the row ends.
+spec fn end_of_row(solid: Solid, unit: Unit, distance: Int) -> Unit {
+  require is_filled(solid, unit, 0, distance)
+  decreases solid.bounds.width + solid.bounds.depth + solid.bounds.height - unit.level
 
-  claim result == Segment { ..segment, level: result.level }
+  claim result == Unit { ..unit, level: result.level }
   claim is_filled(solid, result, 0, distance) and not is_filled(solid, result, 1, distance)
   claim has_edge(solid, result) by { unlike_columns_have_an_edge(solid, result, distance) }
 
-  if not is_filled(solid, segment, 1, distance) { return segment }
-  end_of_row(solid, Segment { ..segment, level: segment.level + 1 }, distance)
+  if not is_filled(solid, unit, 1, distance) { return unit }
+  end_of_row(solid, Unit { ..unit, level: unit.level + 1 }, distance)
 }
 
-proof fn unlike_columns_have_an_edge(solid: Solid, segment: Segment, distance: Int) {
-  require is_filled(solid, segment, 0, distance) != is_filled(solid, segment, 1, distance)
+proof fn unlike_columns_have_an_edge(solid: Solid, unit: Unit, distance: Int) {
+  require is_filled(solid, unit, 0, distance) != is_filled(solid, unit, 1, distance)
   decreases distance
 
-  claim has_edge(solid, segment)
+  claim has_edge(solid, unit)
 
-  if not is_edge(solid, segment, distance) {
-    unlike_columns_have_an_edge(solid, segment, distance - 1)
-  }
+  if not is_edge(solid, unit, distance) { unlike_columns_have_an_edge(solid, unit, distance - 1) }
 }

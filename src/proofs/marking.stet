@@ -2,9 +2,9 @@
 part of marking
 
 // `mark` counts along one list of both drawings' units, where its claims count along each drawing.
-proof fn count_both_drawings(expected: Drawing, attempt: Drawing, given: [View], units: [Segment]) {
+proof fn count_both_drawings(expected: Drawing, attempt: Drawing, given: [View], units: [Unit]) {
   require units.all_distinct(unit => unit)
-  require every unit: Segment {
+  require every unit: Unit {
     units.has(unit) == (expected.style_at(unit) is not none or attempt.style_at(unit) is not none)
   }
 
@@ -32,25 +32,25 @@ proof fn count_both_drawings(expected: Drawing, attempt: Drawing, given: [View],
   )
 }
 
-proof fn same_size(one: [Segment], other: [Segment]) {
-  require one.all_distinct(segment => segment), other.all_distinct(segment => segment)
-  require every segment in one { other.has(segment) }
-  require every segment in other { one.has(segment) }
+proof fn same_size(one: [Unit], other: [Unit]) {
+  require one.all_distinct(unit => unit), other.all_distinct(unit => unit)
+  require every unit in one { other.has(unit) }
+  require every unit in other { one.has(unit) }
 
   claim one.size == other.size
 
-  pigeonhole(one, segment => segment, other)
-  pigeonhole(other, segment => segment, one)
+  pigeonhole(one, unit => unit, other)
+  pigeonhole(other, unit => unit, one)
 }
 
 proof fn same_count(
-  one: [Segment],
-  counts_in_one: fn(Segment) -> Bool,
-  other: [Segment],
-  counts_in_other: fn(Segment) -> Bool,
+  one: [Unit],
+  counts_in_one: fn(Unit) -> Bool,
+  other: [Unit],
+  counts_in_other: fn(Unit) -> Bool,
 ) {
-  require one.all_distinct(segment => segment), other.all_distinct(segment => segment)
-  require every unit: Segment {
+  require one.all_distinct(unit => unit), other.all_distinct(unit => unit)
+  require every unit: Unit {
     (one.has(unit) and counts_in_one(unit)) == (other.has(unit) and counts_in_other(unit))
   }
 
@@ -60,7 +60,7 @@ proof fn same_count(
 }
 
 proof fn same_units_same_score(one: Marks, other: Marks) {
-  require every unit: Segment {
+  require every unit: Unit {
     one.mistakes.get(unit) == other.mistakes.get(unit)
       and one.right.get(unit) == other.right.get(unit)
   }

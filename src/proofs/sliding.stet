@@ -14,7 +14,7 @@ proof fn best_origin_follows(
   require is_moved(before, after, view, move)
   require is_best(expected, before, view, one), is_best(expected, after, view, other)
 
-  claim every unit: Segment {
+  claim every unit: Unit {
     if unit.view == view {
       style_after(before, unit, one) == style_after(after, unit, other)
     }
