@@ -82,8 +82,8 @@ fn propose(solid: Solid, max_changes: Int) -> Solid? {
   none
 }
 
-// Returns true if up to `changes` more changes make the candidate fit, and otherwise leaves it as
-// it was. The next is at one of `places`, and `wrong` has the units that differ from the target.
+// Returns true if up to `changes` more changes make the candidate an answer, and otherwise leaves
+// it as it was. The next is at one of `places`. `wrong` has the units that differ from the target.
 fn Search.try_changes(edit self, places: [Cube], wrong: [Unit], changes: Int) -> Bool {
   proved require lists_what_is_wrong(wrong, @candidate, @target) and changes >= 1
   proved require every goal: Solid {
@@ -190,11 +190,11 @@ fn fewest_changes(wrong: [Unit]) -> Int {
   most.ceil_div(2)
 }
 
-// Returns none if the candidate fits, and otherwise some places, of which one has to change.
+// Returns none if the candidate is an answer, and otherwise places of which one has to change.
 fn Search.places_to_mend(self, wrong: [Unit]) -> List<Cube>? {
   proved require lists_what_is_wrong(wrong, @candidate, @target)
 
-  claim (result is none) == fits(@candidate, @target)
+  claim (result is none) == is_answer(@candidate, @target)
   claim if result is some(places) {
     every goal: Solid {
       if is_goal(self, goal) { has_change_at(self, goal, places) }

@@ -2,7 +2,7 @@ import random
 import ./line_file
 import ./mistakes { corrections }
 import ./projection { project }
-import ./samples { moved, random_attempt, random_solid }
+import ./samples { random_attempt, random_solid, with_view_moved }
 
 fn marked(expected: Str, attempt: Str, given: [View] = []) -> Marks {
   mark(line_file.parse(expected, 9), line_file.parse(attempt, 9), given)
@@ -83,7 +83,10 @@ test "the hidden score is for dashing the correct drawing's dashed units, in the
 
 fn moved_at_random(attempt: Drawing, seed: u32) -> Drawing {
   var rng = random.new(seed), text = line_file.format(attempt)
-  for view in View.all { text = moved(text, view.name, rng.below(4), rng.below(4)) }
+  for view in View.all {
+    text = with_view_moved(text, view.name, rng.below(4), rng.below(4))
+  }
+
   line_file.parse(text, 9)
 }
 

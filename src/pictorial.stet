@@ -7,7 +7,7 @@ import ./solid { Bounds, Cube, Solid }
 // An offset in space.
 data Step { x: Int = 0, y: Int = 0, z: Int = 0 }
 
-fn moved(cube: Cube, step: Step, times: Int = 1) -> Cube {
+fn step_from(cube: Cube, step: Step, times: Int = 1) -> Cube {
   Cube { x: cube.x + times * step.x, y: cube.y + times * step.y, z: cube.z + times * step.z }
 }
 
@@ -35,7 +35,7 @@ fn pixel(bounds: Bounds, corner: Cube) -> Pixel {
 }
 
 fn is_exposed(solid: Solid, cube: Cube, face: Face) -> Bool {
-  solid.has(cube) and not solid.has(moved(cube, face.outward))
+  solid.has(cube) and not solid.has(step_from(cube, face.outward))
 }
 
 // Returns the sides of a cube's face, apart from those where the same flat face carries on.
@@ -43,9 +43,9 @@ fn edges(solid: Solid, cube: Cube, face: Face) -> List<(Cube, Cube)> {
   var found = List<(Cube, Cube)>()
   for (across, along) in [(face.one, face.other), (face.other, face.one)] {
     for (toward, offset) in [(-1, 0), (1, 1)] {
-      if is_exposed(solid, moved(cube, across, toward), face) { continue }
-      start = moved(moved(cube, face.corner), across, offset)
-      found.push((start, moved(start, along)))
+      if is_exposed(solid, step_from(cube, across, toward), face) { continue }
+      start = step_from(step_from(cube, face.corner), across, offset)
+      found.push((start, step_from(start, along)))
     }
   }
 
@@ -53,9 +53,9 @@ fn edges(solid: Solid, cube: Cube, face: Face) -> List<(Cube, Cube)> {
 }
 
 fn patch(bounds: Bounds, cube: Cube, face: Face) -> Html {
-  start = moved(cube, face.corner)
-  far = moved(moved(start, face.one), face.other)
-  corners = [start, moved(start, face.one), far, moved(start, face.other)]
+  start = step_from(cube, face.corner)
+  far = step_from(step_from(start, face.one), face.other)
+  corners = [start, step_from(start, face.one), far, step_from(start, face.other)]
   points = corners.map(corner => pixel(bounds, corner)).map(at => "{at.x},{at.y}").join(" ")
 
   // The stroke covers the hairline that would show between two patches of one face.

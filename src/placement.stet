@@ -47,21 +47,21 @@ pub fn find_origin(expected: Drawing, attempt: Drawing, view: View) -> Point {
   claim if is_left_out(attempt, view) { result == in_place }
 
   corner = bottom_left(attempt, view) else return in_place
-  fits = fit_by_origin(expected, attempt, view)
+  by_origin = matches_by_origin(expected, attempt, view)
 
   // Ties go by the view's own corner and not by the grid's, so that moving it changes nothing.
-  origins = fits.keys() + [corner]
+  origins = by_origin.keys() + [corner]
   best = origins.min_by(origin => {
-    matches = fits.get(origin) else Matches {}
+    matches = by_origin.get(origin) else Matches {}
     distance = (origin.x - corner.x).abs() + (origin.y - corner.y).abs()
     (-matches.on_lines, -matches.in_style, distance, origin.x, origin.y)
   }) else panic("the corner is in the list")
 
-  spec least = rank(tally(fits, offset_to(best)), offset_to(best), corner)
-  prove tally(fits, offset_to(corner)).on_lines >= 0
-  prove tally(fits, offset_to(corner)).in_style >= 0
-  prove every other: Offset { least <= rank(tally(fits, other), other, corner) } by {
-    if tally(fits, other) != Fit { on_lines: 0, in_style: 0 } {
+  spec least = rank(tally(by_origin, offset_to(best)), offset_to(best), corner)
+  prove tally(by_origin, offset_to(corner)).on_lines >= 0
+  prove tally(by_origin, offset_to(corner)).in_style >= 0
+  prove every other: Offset { least <= rank(tally(by_origin, other), other, corner) } by {
+    if tally(by_origin, other) != Fit { on_lines: 0, in_style: 0 } {
       prove origins.has(Point { x: other.x, y: other.y })
     }
 
@@ -82,10 +82,10 @@ fn bottom_left(attempt: Drawing, view: View) -> Point? {
   Point { x: try starts.map(point => point.x).min(), y: try starts.map(point => point.y).min() }
 }
 
-spec fn tally(fits: Map<Point, Matches>, origin: Offset) -> Fit {
+spec fn tally(by_origin: Map<Point, Matches>, origin: Offset) -> Fit {
   if is_int(origin.x)
       and is_int(origin.y)
-      and fits.get(Point { x: origin.x, y: origin.y }) is some(matches) {
+      and by_origin.get(Point { x: origin.x, y: origin.y }) is some(matches) {
     return Fit { on_lines: matches.on_lines, in_style: matches.in_style }
   }
 
@@ -93,28 +93,28 @@ spec fn tally(fits: Map<Point, Matches>, origin: Offset) -> Fit {
 }
 
 // An origin that lays no drawn unit on a correct one is left out.
-fn fit_by_origin(expected: Drawing, attempt: Drawing, view: View) -> Map<Point, Matches> {
+fn matches_by_origin(expected: Drawing, attempt: Drawing, view: View) -> Map<Point, Matches> {
   claim every origin: Offset {
     tally(result, origin) == fit(expected, attempt, view, origin)
   }
 
-  var fits = Map<Point, Matches>()
+  var by_origin = Map<Point, Matches>()
   drawn = attempt.only([view])
   units = expected.styles.keys().filter(unit => unit.view == view)
   for at, unit in units {
     invariant every origin: Offset {
-      tally(fits, origin) == Fit {
+      tally(by_origin, origin) == Fit {
         on_lines: units[..at].sum(done => unit_fit(expected, attempt, done, origin).on_lines),
         in_style: units[..at].sum(done => unit_fit(expected, attempt, done, origin).in_style),
       }
     }
 
     (to, style) = (unit.first_point(), expected.style_at(unit))
-    spec before = fits
+    spec before = by_origin
     for drawn_unit, drawn_style in drawn.styles {
       invariant every origin: Offset {
         (had, more) = (tally(before, origin), unit_fit(expected, attempt, unit, origin))
-        tally(fits, origin)
+        tally(by_origin, origin)
           == if landing(unit, origin) is some(later) and _rest.has(later) {
             had
           } else {
@@ -125,13 +125,13 @@ fn fit_by_origin(expected: Drawing, attempt: Drawing, view: View) -> Map<Point, 
       if drawn_unit.direction != unit.direction { continue }
       from = drawn_unit.first_point()
       origin = Point { x: from.x - to.x, y: from.y - to.y }
-      edit matches = fits.get_or_insert(origin, Matches {})
+      edit matches = by_origin.get_or_insert(origin, Matches {})
       matches.on_lines += 1
       if style == drawn_style { matches.in_style += 1 }
     }
   }
 
-  fits
+  by_origin
 }
 
 // Returns the attempt with each view slid so that its origin is at 0,0.

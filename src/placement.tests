@@ -1,6 +1,6 @@
 import ./line_file
 import ./projection { project }
-import ./samples { moved, random_attempt, random_solid }
+import ./samples { random_attempt, random_solid, with_view_moved }
 
 fn origin_of(expected: Str, attempt: Str) -> Text {
   "{find_origin(line_file.parse(expected, 9), line_file.parse(attempt, 9), :front)}"
@@ -9,8 +9,9 @@ fn origin_of(expected: Str, attempt: Str) -> Text {
 const step = "front visible 0,0 2,0 2,1 1,1 1,2 0,2 0,0\n"
 
 test "a stray line or a missing part doesn't move the rest of a view" {
-  expect origin_of(step, moved(step, "front", 3, 2)) == "3,2"
-  expect origin_of(step, moved(step, "front", 3, 2) + "front visible 2,2 3,2 3,0") == "3,2"
+  expect origin_of(step, with_view_moved(step, "front", 3, 2)) == "3,2"
+  expect origin_of(step, with_view_moved(step, "front", 3, 2) + "front visible 2,2 3,2 3,0")
+    == "3,2"
   expect origin_of(step, "front visible 1,0 2,0 2,1 1,1 1,2") == "0,0"
   expect origin_of(step, "front visible 0,0 1,0 1,1 0,1 0,2") == "-1,0"
 }
@@ -18,7 +19,7 @@ test "a stray line or a missing part doesn't move the rest of a view" {
 test "a view in the wrong style is still found" {
   expect origin_of(
     step + "front hidden 1,0 1,1",
-    moved(step, "front", 3, 2).replace("visible", "hidden"),
+    with_view_moved(step, "front", 3, 2).replace("visible", "hidden"),
   ) == "3,2"
 }
 

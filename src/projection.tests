@@ -5,9 +5,9 @@ import ./solid_file
 // the line of sight from each. It calls nothing of the code's.
 type Vector = [Int; 3]
 
-fn moved(from: Vector, axis: Int, by_units: Int) -> Vector {
+fn shifted(from: Vector, axis: Int, length: Int) -> Vector {
   var to = from
-  to[axis] += by_units
+  to[axis] += length
   to
 }
 
@@ -16,7 +16,7 @@ fn is_cube(solid: Solid, at: Vector) -> Bool { solid.has(Cube { x: at[0], y: at[
 // Returns the four places that share the unit edge from `corner` along `axis`, in order around it.
 fn around(corner: Vector, axis: Int) -> [Vector; 4] {
   (p, q) = ((axis + 1) % 3, (axis + 2) % 3)
-  [corner, moved(corner, p, -1), moved(moved(corner, p, -1), q, -1), moved(corner, q, -1)]
+  [corner, shifted(corner, p, -1), shifted(shifted(corner, p, -1), q, -1), shifted(corner, q, -1)]
 }
 
 // Two cubes that are side by side make a flat face, and two that are opposite make an edge.
@@ -37,7 +37,7 @@ fn is_unobstructed(solid: Solid, corner: Vector, axis: Int, eye: Eye) -> Bool {
     .filter(place => (place[eye.sight] == corner[eye.sight]) == (eye.toward > 0))
   for place in nearer {
     for steps in 0..5 {
-      if is_cube(solid, moved(place, eye.sight, steps * eye.toward)) { return false }
+      if is_cube(solid, shifted(place, eye.sight, steps * eye.toward)) { return false }
     }
   }
 

@@ -49,7 +49,7 @@ pub fn random_attempt(solid: Solid, seed: u32) -> Drawing {
 }
 
 // Returns an attempt's text with the points of one view moved to the right and up.
-pub fn moved(attempt: Str, view: Str, right: Int, up: Int) -> Text {
+pub fn with_view_moved(attempt: Str, view: Str, right: Int, up: Int) -> Text {
   var text = ""
   for line in attempt.lines() {
     words = line.words().map(word => {

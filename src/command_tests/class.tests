@@ -1,7 +1,7 @@
 // The table comes first, and then the common mistakes, `--csv` and `--anywhere`.
 import server/scenarios { CommandResult, read_file, run_command, write_file }
 import ../main { with_tool }
-import ../samples { moved }
+import ../samples { with_view_moved }
 import ./fixtures {
   channel, joined, left_facing_step, lines_of, loose, pieces_line, plate, refused, refused_usage,
   scattered, step_lines, swapped_front, with_long_floor,
@@ -83,7 +83,7 @@ test "each row is what mark says of that file alone, and the exit code is the wo
     files: List<(Text, Text)> = [
       ("right", step_lines),
       ("no_top", step_lines.replace("top visible", "side hidden")),
-      ("slid", moved(step_lines, "top", 1, 2)),
+      ("slid", with_view_moved(step_lines, "top", 1, 2)),
       ("blank", ""),
       ("apart", ".#\n\n#.\n"),
       ("moved", ".#\n\n.#\n"),
@@ -272,7 +272,7 @@ const guarded_gradebook = """
 test "only --csv guards a name that a spreadsheet would run" with scenarios {
   with_tool(() => {
     for name in ["=1+1", "@bo, jr", "-di"] { write_file(name, step_lines) }
-    write_file("cy-1.attempt", moved(step_lines, "front", 1, 2))
+    write_file("cy-1.attempt", with_view_moved(step_lines, "front", 1, 2))
     expect run_command("class step =1+1 '@bo, jr' cy-1.attempt --csv")
       == CommandResult { exit_code: 1, stdout: guarded_gradebook }
     expect run_command("class step --csv -- -di").stdout.contains("\n./-di,8,8,")
@@ -318,7 +318,7 @@ test "students who make the same slip share a mistake, wherever their views sit"
     right = lines_of("channel")
     no_dashes = right.replace("side hidden 0,1 2,1", "")
     write_file("ann.attempt", scattered(right, (1, 1), (1, 1), (1, 1)))
-    write_file("bo.attempt", moved(no_dashes, "side", 3, 0))
+    write_file("bo.attempt", with_view_moved(no_dashes, "side", 3, 0))
     write_file("cy.attempt", scattered(with_long_floor(no_dashes), (0, 3), (0, 0), (1, 2)))
     expect run_command("class channel ann.attempt bo.attempt cy.attempt --anywhere")
       == CommandResult { exit_code: 1, stdout: slid_class }
@@ -355,9 +355,9 @@ test "students who swap the styles share those mistakes, and earn no hidden line
     write_file("plate", plate)
     with_a_gap = swapped_front.replace("4,1 0,1", "4,1\nfront hidden 3,1 0,1")
     write_file("ann.attempt", swapped_front)
-    write_file("bo.attempt", moved(swapped_front, "front", 2, 3))
-    write_file("cy.attempt", moved(with_a_gap, "front", 1, 1))
-    write_file("di.attempt", moved(lines_of("plate"), "front", 1, 4))
+    write_file("bo.attempt", with_view_moved(swapped_front, "front", 2, 3))
+    write_file("cy.attempt", with_view_moved(with_a_gap, "front", 1, 1))
+    write_file("di.attempt", with_view_moved(lines_of("plate"), "front", 1, 4))
     files = "ann.attempt bo.attempt cy.attempt di.attempt"
     expect run_command("class plate {files} {only_front_anywhere}")
       == CommandResult { exit_code: 1, stdout: swapped_class }

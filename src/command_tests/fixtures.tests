@@ -1,6 +1,6 @@
 // The solids, attempts and results that the tests of several commands share.
 import server/scenarios { CommandResult, run_command }
-import ../samples { moved }
+import ../samples { with_view_moved }
 
 pub const step = "##\n\n#.\n"
 pub const left_facing_step = "##\n\n.#\n"
@@ -56,12 +56,9 @@ pub fn with_long_floor(attempt: Str) -> Text {
 
 // Moves the front, the top and the side, each by its own amount.
 pub fn scattered(attempt: Str, front: (Int, Int), top: (Int, Int), side: (Int, Int)) -> Text {
-  moved(
-    moved(moved(attempt, "front", front.0, front.1), "top", top.0, top.1),
-    "side",
-    side.0,
-    side.1,
-  )
+  front_moved = with_view_moved(attempt, "front", front.0, front.1)
+  top_moved = with_view_moved(front_moved, "top", top.0, top.1)
+  with_view_moved(top_moved, "side", side.0, side.1)
 }
 
 pub const pieces_line = "Your cubes aren't joined face to face in one piece."

@@ -1,6 +1,6 @@
 import server/scenarios { CommandResult, run_command, write_file }
 import ../main { with_tool }
-import ../samples { moved }
+import ../samples { with_view_moved }
 import ./fixtures {
   channel, full_marks, left_facing_step, lines_of, plate, refused, refused_usage, scattered,
   step_lines, swapped_front, with_long_floor,
@@ -157,7 +157,7 @@ const overshoot = """
 
 test "a line that overshoots to the left is a slid view's only mistake" with scenarios {
   with_tool(() => {
-    write_file("ann", moved(step_lines, "front", 1, 1) + "front visible 0,1 1,1\n")
+    write_file("ann", with_view_moved(step_lines, "front", 1, 1) + "front visible 0,1 1,1\n")
     result = run_command("mark step ann --anywhere")
     expect result.exit_code == 1 and result.stdout.contains(overshoot)
     expect result.stdout.contains("\n 0 . X +-------+   .   .")
@@ -277,7 +277,7 @@ test "a view whose styles are swapped gets only corrections of style" with scena
 
 test "--anywhere is refused with a point off the grid, and with --puzzle" with scenarios {
   with_tool(() => {
-    write_file("far", moved(step_lines, "front", 3, 0))
+    write_file("far", with_view_moved(step_lines, "front", 3, 0))
     expect run_command("mark step far --anywhere")
       == refused("far:1: 5,0 isn't a point of the grid, which runs from 0,0 to 4,4")
 

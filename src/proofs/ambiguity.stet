@@ -3,7 +3,7 @@
 part of ambiguity
 
 // Whether the solid would do as an answer.
-spec fn fits(solid: Solid, target: Drawing) -> Bool {
+spec fn is_answer(solid: Solid, target: Drawing) -> Bool {
   is_one_piece(solid) and every unit: Unit { true_line(solid, unit) == target.style_at(unit) }
 }
 
@@ -26,7 +26,8 @@ spec fn has_change_at(search: Search, goal: Solid, places: [Cube]) -> Bool {
 }
 
 spec fn is_goal(search: Search, goal: Solid) -> Bool {
-  fits(goal, search.target) and every cube in goal.cubes { search.candidate.bounds.holds(cube) }
+  is_answer(goal, search.target)
+    and every cube in goal.cubes { search.candidate.bounds.holds(cube) }
 }
 
 spec fn is_near(search: Search, goal: Solid, changes: Int) -> Bool {
@@ -112,7 +113,7 @@ proof fn untouched_lines_need_other_changes(
   wrong: [Unit],
   changes: Int,
 ) {
-  require fits(goal, search.target), is_changed(search, goal, first)
+  require is_answer(goal, search.target), is_changed(search, goal, first)
   require wrong.all_distinct(unit => unit), needs_at_least(wrong, changes)
   require every unit in wrong {
     is_wrong(search.candidate, search.target, unit) and not borders(first, unit)
@@ -137,7 +138,7 @@ proof fn wrong_lines_need_changes(
   wrong: [Unit],
   changes: Int,
 ) {
-  require fits(goal, target), lists_what_is_wrong(wrong, candidate, target)
+  require is_answer(goal, target), lists_what_is_wrong(wrong, candidate, target)
   require needs_at_least(wrong, changes)
 
   claim changes_between(candidate, goal) >= changes
@@ -205,7 +206,7 @@ proof fn after_a_change(
   require shape.differ_only_at(before.candidate, now.candidate, first), changes_left >= 0
   require lists_what_is_wrong(wrong, now.candidate, now.target)
 
-  claim if fits(now.candidate, now.target) {
+  claim if is_answer(now.candidate, now.target) {
     can_reach_by(before, first, now.candidate, changes_left + 1)
   } by {
     shape.one_change_is_one_step(before.candidate, now.candidate, first, now.candidate)
@@ -217,7 +218,7 @@ proof fn after_a_change(
 
   claim every goal: Solid {
     if can_reach_by(before, first, goal, changes_left + 1) {
-      fits(now.candidate, now.target)
+      is_answer(now.candidate, now.target)
         or (can_reach(now, goal, changes_left) and not needs_at_least(wrong, changes_left + 1))
     }
   } by {
