@@ -89,13 +89,14 @@ pub fn Drawing.of(lines: [(Stroke, Style)]) -> Drawing {
   drawing
 }
 
-pub spec fn is_drawn(lines: [(Stroke, Style)], unit: Unit, style: Style) -> Bool {
-  any line in lines { line.1 == style and covers(line.0, unit) }
+// Whether a line of this kind covers the unit. A kind is a style, or a mistake to correct.
+pub spec fn is_listed<Kind: Equal>(lines: [(Stroke, Kind)], unit: Unit, kind: Kind) -> Bool {
+  any line in lines { line.1 == kind and covers(line.0, unit) }
 }
 
 pub spec fn style_of(lines: [(Stroke, Style)], unit: Unit) -> Style? {
-  if is_drawn(lines, unit, :visible) { return :visible }
-  if is_drawn(lines, unit, :hidden) { :hidden } else { none }
+  if is_listed(lines, unit, :visible) { return :visible }
+  if is_listed(lines, unit, :hidden) { :hidden } else { none }
 }
 
 // Cutting a line in two changes nothing, whatever is drawn before, between and after its parts.
@@ -150,7 +151,7 @@ pub fn Drawing.strokes(self, view: View, style: Style) -> List<Stroke> {
 // Returns all the lines, view by view.
 pub fn Drawing.lines(self) -> List<(Stroke, Style)> {
   claim every unit: Unit {
-    every style: Style { is_drawn(result, unit, style) == (@style_at(unit) == style) }
+    every style: Style { is_listed(result, unit, style) == (@style_at(unit) == style) }
   }
 
   // No unit is listed twice, and no line is cut in two.
@@ -166,7 +167,8 @@ pub fn Drawing.lines(self) -> List<(Stroke, Style)> {
   lines
 }
 
-pub spec fn are_whole(lines: [(Stroke, Style)]) -> Bool {
+// Whether no two lines of one kind overlap or meet end to end.
+pub spec fn are_whole<Kind: Equal>(lines: [(Stroke, Kind)]) -> Bool {
   every later in 0..lines.size {
     every earlier in 0..later {
       lines[earlier].1 != lines[later].1 or not run_together(lines[earlier].0, lines[later].0)

@@ -1,5 +1,5 @@
 // The ways in which a unit of line can be wrong, and the corrections that a student is given.
-import ./drawing { Unit, Stroke, Style, covers, run_together }
+import ./drawing { Unit, Stroke, Style, are_whole, is_listed }
 
 pub table Mistake   | letter: Str | wording: Str {
   missing_visible   | "M"         | "a visible line is missing"
@@ -32,7 +32,7 @@ pub fn corrections(mistakes: Map<Unit, Mistake>) -> List<(Stroke, Mistake)> {
   }
 
   // No unit is listed twice, and no correction is cut in two.
-  claim are_listed_apart(result)
+  claim are_whole(result)
 
   var lines = List<(Stroke, Mistake)>()
   for at, kind in Mistake.all {
@@ -49,16 +49,4 @@ pub fn corrections(mistakes: Map<Unit, Mistake>) -> List<(Stroke, Mistake)> {
   }
 
   lines.sorted_by(((stroke, _)) => Int(stroke.view))
-}
-
-pub spec fn is_listed(lines: [(Stroke, Mistake)], unit: Unit, kind: Mistake) -> Bool {
-  any line in lines { line.1 == kind and covers(line.0, unit) }
-}
-
-pub spec fn are_listed_apart(lines: [(Stroke, Mistake)]) -> Bool {
-  every later in 0..lines.size {
-    every earlier in 0..later {
-      lines[earlier].1 != lines[later].1 or not run_together(lines[earlier].0, lines[later].0)
-    }
-  }
 }
