@@ -28,25 +28,30 @@ data Options {
   where not (svg and command.prints_input_file()), "--svg can't be used with lines or --bare",
     not (svg and command is :class(..)), "--svg can't be used with class"
 
+fn Options.render(self, page: Sheet) -> Text {
+  layout: Layout = if @first_angle { :first_angle } else { :third_angle }
+  if @svg { svg.render(page, layout) } else { plain_text.render(page, layout) }
+}
+
 type Command =
   | views(solid: cli.File)  // draw the three views
   | lines(solid: cli.File)  // list the views' lines, as a correct attempt would
-  | worksheet(solid: cli.File, Exercise)  // make an exercise in drawing the views
-  | puzzle(solid: cli.File, Puzzle)  // make an exercise in finding the solid from its views
-  | mark(solid: cli.File, attempt: cli.File, Marking)  // mark a student's lines or solid
+  | worksheet(solid: cli.File, WorksheetOptions)  // make an exercise in drawing the views
+  | puzzle(solid: cli.File, PuzzleOptions)  // make an exercise in finding the solid from its views
+  | mark(solid: cli.File, attempt: cli.File, MarkOptions)  // mark a student's lines or solid
   // mark many students' files, in one table
-  | class(solid: cli.File, files: Files, Marking, Report)
-  | ambiguity(solid: cli.File, Search)  // look for a second solid with the same views
+  | class(solid: cli.File, files: Files, MarkOptions, ClassOptions)
+  | ambiguity(solid: cli.File, AmbiguityOptions)  // look for a second solid with the same views
 
 fn Command.prints_input_file(self) -> Bool {
   self is :lines(_) or (self is :ambiguity(_, search) and search.bare)
 }
 
-data Exercise {
+data WorksheetOptions {
   given: List<View>,  // a view that's already drawn for the student
 } where leaves_a_view(given), "--given leaves no view to draw"
 
-data Marking {
+data MarkOptions {
   given: List<View>,  // a view that's already drawn for the student
   puzzle: Bool,       // mark a solid that answers the puzzle, in place of lines
   anywhere: Bool,     // mark each view wherever it's drawn on the grid
@@ -57,15 +62,15 @@ data Marking {
 
 fn leaves_a_view(given: [View]) -> Bool { not View.all.all(view => given.has(view)) }
 
-data Report {
+data ClassOptions {
   csv: Bool,  // print only the table, for a gradebook
 }
 
-data Puzzle {
+data PuzzleOptions {
   changes: Changes = default_changes,  // warn of a second answer that differs by up to N cubes
 }
 
-data Search {
+data AmbiguityOptions {
   changes: Changes = default_changes,  // add or remove up to N cubes
   bare: Bool,                          // print only the second solid, as a solid file
 }
@@ -76,10 +81,10 @@ type Changes = Int where it >= 1
 const default_changes = 3
 
 Options is cli.Cli { command as "COMMAND" }
-Exercise is cli.Cli { given as "--given" }
-Marking is cli.Cli { given as "--given" }
-Puzzle is cli.Cli { changes as "--changes N" }
-Search is cli.Cli { changes as "--changes N" }
+WorksheetOptions is cli.Cli { given as "--given" }
+MarkOptions is cli.Cli { given as "--given" }
+PuzzleOptions is cli.Cli { changes as "--changes N" }
+AmbiguityOptions is cli.Cli { changes as "--changes N" }
 
 data Outcome {
   output: Text,
@@ -91,37 +96,26 @@ data Outcome {
 // An input that can't be used, with the message for the user.
 type Refusal { message: Text }
 
-fn read_text(file: cli.File) -> Text {
-  io.read_text(file.path()) catch e { fail Refusal { message: "{e.unquoted()}" } }
+fn parse_file<T: Owned>(file: cli.File, parse: fn(Str) -> T fails input.Invalid) -> T {
+  text = io.read_text(file.path()) catch e { fail Refusal { message: "{e.unquoted()}" } }
+  parse(text) catch invalid {
+    place = if invalid.line_number is some(number) { "{file}:{number}" } else { "{file}" }
+    fail Refusal { message: "{place}: {invalid.reason}" }
+  }
 }
 
-fn refusal(file: cli.File, invalid: input.Invalid) -> Refusal {
-  place = if invalid.line_number is some(number) { "{file}:{number}" } else { "{file}" }
-  Refusal { message: "{place}: {invalid.reason}" }
-}
-
-fn read_solid(file: cli.File) -> Solid {
-  text = read_text(file)
-  solid_file.parse(text) catch invalid { fail refusal(file, invalid) }
-}
-
-fn Options.render(self, page: Sheet) -> Text {
-  layout: Layout = if @first_angle { :first_angle } else { :third_angle }
-  if @svg { svg.render(page, layout) } else { plain_text.render(page, layout) }
-}
+fn read_solid(file: cli.File) -> Solid { parse_file(file, text => solid_file.parse(text)) }
 
 fn read_attempt(file: cli.File, bounds: Bounds) -> Drawing {
-  text = read_text(file)
-  line_file.parse(text, sheet.grid_size(bounds)) catch invalid { fail refusal(file, invalid) }
+  parse_file(file, text => line_file.parse(text, sheet.grid_size(bounds)))
 }
 
 fn read_answer(file: cli.File, bounds: Bounds) -> Solid {
-  text = read_text(file)
-  solid_file.parse_answer(text, bounds) catch invalid { fail refusal(file, invalid) }
+  parse_file(file, text => solid_file.parse_answer(text, bounds))
 }
 
 // `views` and `bounds` are those of the teacher's solid.
-fn Marking.mark_file(self, file: cli.File, views: Drawing, bounds: Bounds) -> Marks {
+fn MarkOptions.mark_file(self, file: cli.File, views: Drawing, bounds: Bounds) -> Marks {
   if @puzzle {
     marking.mark_answer(views, read_answer(file, bounds))
   } else if @anywhere {
@@ -131,7 +125,12 @@ fn Marking.mark_file(self, file: cli.File, views: Drawing, bounds: Bounds) -> Ma
   }
 }
 
-fn mark_class(solid: Solid, files: [cli.File], method: Marking, report: Report) -> Outcome {
+fn mark_class(
+  solid: Solid,
+  files: [cli.File],
+  method: MarkOptions,
+  report: ClassOptions,
+) -> Outcome {
   views = projection.project(solid)
   var papers = List<Paper>(), refusals = List<Refusal>()
   for file in files {
