@@ -114,6 +114,17 @@ fn read_answer(file: cli.File, bounds: Bounds) -> Solid {
   parse_file(file, text => solid_file.parse_answer(text, bounds))
 }
 
+fn second_answer_warning(changes: Changes) -> Text {
+  option = if changes > default_changes { " with --changes {changes}" } else { "" }
+  "this puzzle has a second answer, which the ambiguity command shows{option}"
+}
+
+fn run_puzzle(options: Options, solid: Solid, puzzle: PuzzleOptions) -> Outcome {
+  output = options.render(pages.puzzle(solid))
+  if ambiguity.second_solid(solid, puzzle.changes) is none { return Outcome { output } }
+  Outcome { output, found_fault: true, warning: second_answer_warning(puzzle.changes) }
+}
+
 // `views` and `bounds` are those of the teacher's solid.
 fn MarkOptions.mark_file(self, file: cli.File, views: Drawing, bounds: Bounds) -> Marks {
   if @puzzle {
@@ -125,7 +136,15 @@ fn MarkOptions.mark_file(self, file: cli.File, views: Drawing, bounds: Bounds) -
   }
 }
 
-fn mark_class(
+fn run_mark(options: Options, solid: Solid, file: cli.File, method: MarkOptions) -> Outcome {
+  marks = method.mark_file(file, projection.project(solid), solid.bounds)
+  Outcome {
+    output: options.render(pages.corrections(solid, marks)),
+    found_fault: marks.verdict() != :correct,
+  }
+}
+
+fn run_class(
   solid: Solid,
   files: [cli.File],
   method: MarkOptions,
@@ -153,9 +172,15 @@ fn mark_class(
   }
 }
 
-fn second_answer_warning(changes: Changes) -> Text {
-  option = if changes > default_changes { " with --changes {changes}" } else { "" }
-  "this puzzle has a second answer, which the ambiguity command shows{option}"
+fn run_ambiguity(options: Options, solid: Solid, search: AmbiguityOptions) -> Outcome {
+  second = ambiguity.second_solid(solid, search.changes)
+  output = if search.bare {
+    second.map(found => solid_file.format(found)) else ""
+  } else {
+    options.render(pages.ambiguity_report(solid, second, search.changes))
+  }
+
+  Outcome { output, found_fault: second is not none }
 }
 
 spec fn has_second_solid(solid: Solid, changes: Int) -> Bool {
@@ -192,32 +217,10 @@ fn run(options: Options) -> Outcome {
     :worksheet(file, exercise) => Outcome {
       output: options.render(pages.worksheet(read_solid(file), exercise.given)),
     }
-    :puzzle(file, puzzle) => {
-      solid = read_solid(file)
-      output = options.render(pages.puzzle(solid))
-      if ambiguity.second_solid(solid, puzzle.changes) is none { return Outcome { output } }
-      Outcome { output, found_fault: true, warning: second_answer_warning(puzzle.changes) }
-    }
-    :mark(file, attempt, method) => {
-      solid = read_solid(file)
-      marks = method.mark_file(attempt, projection.project(solid), solid.bounds)
-      Outcome {
-        output: options.render(pages.corrections(solid, marks)),
-        found_fault: marks.verdict() != :correct,
-      }
-    }
-    :class(file, files, method, report) => mark_class(read_solid(file), files, method, report)
-    :ambiguity(file, search) => {
-      solid = read_solid(file)
-      second = ambiguity.second_solid(solid, search.changes)
-      output = if search.bare {
-        second.map(found => solid_file.format(found)) else ""
-      } else {
-        options.render(pages.ambiguity_report(solid, second, search.changes))
-      }
-
-      Outcome { output, found_fault: second is not none }
-    }
+    :puzzle(file, puzzle) => run_puzzle(options, read_solid(file), puzzle)
+    :mark(file, attempt, method) => run_mark(options, read_solid(file), attempt, method)
+    :class(file, files, method, report) => run_class(read_solid(file), files, method, report)
+    :ambiguity(file, search) => run_ambiguity(options, read_solid(file), search)
   }
 }
 
