@@ -95,7 +95,7 @@ const bracket_corrections = """
   S  side 2,3 to 3,3: this should be dashed, as the edge is hidden
   """
 
-test "marks the attempt in README.md's example" with scenarios {
+test "finds the three mistakes in examples/bracket.attempt" with scenarios {
   with_tool(() => {
     write_file("solid", bracket)
     write_file("attempt", bracket_attempt)
