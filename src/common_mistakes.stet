@@ -1,5 +1,5 @@
 // Finds the mistakes that several students made in the same place.
-import ./drawing { Unit, Stroke, covers, run_together }
+import ./drawing { Stroke, Unit, covers, run_together }
 import ./marks { Marks }
 import ./mistakes { Mistake }
 

@@ -2,7 +2,7 @@
 // shares no function with the code that they check.
 part proofs/edges
 
-import ./drawing { Unit, Style, View }
+import ./drawing { Style, Unit, View }
 import ./solid { Cube, Solid }
 
 pub spec fn is_cube(solid: Solid, x: Int, y: Int, z: Int) -> Bool {

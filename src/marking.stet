@@ -2,7 +2,7 @@
 // first, and then the promises about them that aren't among their own claims.
 part proofs/marking
 
-import ./drawing { Drawing, Unit, Style, View }
+import ./drawing { Drawing, Style, Unit, View }
 import ./edges { true_line }
 import ./marks { Marks, Score }
 import ./mistakes { Mistake, mistake }

@@ -1,5 +1,5 @@
 // The result of marking one file, and the verdict and the scores that follow from it.
-import ./drawing { Unit, Style, View }
+import ./drawing { Style, Unit, View }
 import ./mistakes { Mistake }
 import ./placement { Origins }
 

@@ -1,5 +1,5 @@
 // The ways in which a unit of line can be wrong, and the corrections that a student is given.
-import ./drawing { Unit, Stroke, Style, are_whole, is_listed }
+import ./drawing { Stroke, Style, Unit, are_whole, is_listed }
 
 pub table Mistake   | letter: Str | wording: Str {
   missing_visible   | "M"         | "a visible line is missing"

@@ -1,6 +1,6 @@
 // These tests read a printed sheet back, as a student would, to cover the way from the proved
 // drawings and marks to the page.
-import ./drawing { Direction, Drawing, Unit, Style }
+import ./drawing { Direction, Drawing, Style, Unit }
 import ./line_file
 import ./marking
 import ./plain_text

@@ -1,5 +1,5 @@
 // Renders a sheet for a terminal, in ASCII.
-import ./drawing { Direction, Unit, Style, View }
+import ./drawing { Direction, Style, Unit, View }
 import ./projection
 import ./sheet { Layout, Place, Sheet, SolidFigure, ViewsFigure }
 import ./solid { Cube }

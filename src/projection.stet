@@ -2,7 +2,7 @@
 //
 // Behind each square of a view is a column of cubes and gaps. A unit lies between two squares,
 // so only their two columns decide its line.
-import ./drawing { Direction, Drawing, Point, Unit, Style, View }
+import ./drawing { Direction, Drawing, Point, Style, Unit, View }
 import ./edges { borders, is_edge, is_filled, is_in_sight, true_line }
 import ./solid { Bounds, Cube, Solid }
 

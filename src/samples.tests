@@ -1,6 +1,6 @@
 // Solids and attempts for the other tests. The solids needn't be in one piece.
 import random
-import ./drawing { Direction, Drawing, Unit, Style, View }
+import ./drawing { Direction, Drawing, Style, Unit, View }
 import ./projection
 import ./sheet
 import ./solid { Bounds, Cube, Solid }

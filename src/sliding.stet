@@ -2,7 +2,7 @@
 // module, and it shares no function with the code that they check.
 part proofs/sliding
 
-import ./drawing { Drawing, Point, Unit, Style, View }
+import ./drawing { Drawing, Point, Style, Unit, View }
 
 // A move to the right and up, of any size.
 pub spec data Offset { x: Int, y: Int }
